@@ -1,0 +1,5 @@
+// What can be wrong with a probe. The cases' names are printed.
+
+pub type Fault =
+  | upper_faint  // Too little warmth reached the upper needle.
+  | lower_faint  // Too little reached the lower one, and the flow is too slow to explain that.
