@@ -1,0 +1,54 @@
+// The plants file, which has a row for each plant.
+import csv
+
+type Name = Text where not it.is_blank(), "can't be blank"
+type Area = F64 where 0.0 < it <= 10_000.0, "has to be above 0, and at most 10000"
+type Minutes = Int where 0 <= it <= 1_000_000
+type Thousandths = Decimal(3)
+pub type Joules = Thousandths where 0 < it <= 1_000_000, "has to be above 0, and at most 1000000"
+
+// What the logger is told about a plant.
+pub data Plant {
+  name: Name,
+  variety: Text,
+  sapwood_cm2: Area,
+  cooling_minutes: Minutes,
+  cap_joules: Joules,
+}
+
+pub Plant is csv.Csv
+
+pub fn Plant.cooling_time(self) -> Duration { @cooling_minutes * 1m }
+
+// Sap holds more heat than the wood around it, so it moves more slowly than the warmth does.
+pub const wood_heat_capacity = 2.8  // In joules per cm³ and kelvin.
+const sap_heat_capacity = 4.18      // In joules per gram and kelvin.
+
+pub fn Plant.grams_per_hour(self, cm_per_hour: F64) -> F64 {
+  cm_per_hour * @sapwood_cm2 * wood_heat_capacity / sap_heat_capacity
+}
+
+pub type Problem = no_plants | named_twice(Text)
+
+pub Problem is Shown {
+  fn text(self) -> LogLine {
+    match self {
+      :no_plants => "there are no plants"
+      :named_twice(name) => "two plants are named {name}"
+    }
+  }
+}
+
+pub fn parse(text: Str) -> List<Plant> {
+  plants = csv.decode<Plant>(text, ',', csv.RecordOptions { trim_cells: true })
+  if plants.is_empty() { fail Problem.no_plants }
+
+  // One plant in two rows would be heated twice as often as it may be.
+  var names = Set<Text>()
+  for plant in plants {
+    if names.has(plant.name) { fail Problem.named_twice(plant.name) }
+    names.add(plant.name)
+  }
+
+  plants
+}

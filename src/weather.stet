@@ -1,0 +1,49 @@
+// The weather file, which has a row for each day and the night after it, and the run's calendar.
+import csv
+import time
+
+type Percent = Int where 0 <= it <= 100
+type Mark = yes | no
+
+pub data Day { date: time.Date, sun_percent: Percent, night_humid: Mark, night_windless: Mark }
+
+pub Day is csv.Csv
+
+// On such a night the leaves lose no water, so the sap stands still.
+pub fn Day.has_still_night(self) -> Bool { @night_humid is :yes and @night_windless is :yes }
+
+// A run's days begin at dawn, so that no night is split between two of them.
+const dawn = 6
+
+// Names the hour that starts this many hours after the day's dawn, as in 2027-01-08T06:00.
+pub fn Day.hour_name(self, since_dawn: Int) -> Text {
+  require 0 <= since_dawn < 24
+
+  hour = dawn + since_dawn
+  date = @date.plus_days(hour / 24) else panic("parse refuses the calendar's last day")
+  "{date}T{(hour % 24).zero_pad(2)}:00"
+}
+
+pub type Problem = no_days | out_of_order(time.Date) | too_late(time.Date)
+
+pub Problem is Shown {
+  fn text(self) -> LogLine {
+    match self {
+      :no_days => "there are no days"
+      :out_of_order(date) => "{date} isn't the day after the row above it"
+      :too_late(date) => "the night of {date} ends after the calendar does"
+    }
+  }
+}
+
+pub fn parse(text: Str) -> List<Day> {
+  days = csv.decode<Day>(text, ',', csv.RecordOptions { trim_cells: true })
+  last = days.last() else fail Problem.no_days
+  for at in 1..days.size {
+    date = days[at].date
+    if time.days_between(days[at - 1].date, date) != 1 { fail Problem.out_of_order(date) }
+  }
+
+  if last.date.plus_days(1) is none { fail Problem.too_late(last.date) }
+  days
+}
