@@ -1,7 +1,10 @@
 // What can be wrong with a probe. The cases' names are printed.
 
 pub type Fault =
-  | upper_wire   // The upper needle read off the converter's scale, so it's cut or shorted.
-  | lower_wire   // The same, of the lower one.
-  | upper_faint  // Too little warmth reached the upper needle.
-  | lower_faint  // Too little reached the lower one, and the flow is too slow to explain that.
+  | upper_wire    // The upper needle read off the converter's scale, so it's cut or shorted.
+  | lower_wire    // The same, of the lower one.
+  | upper_faint   // Too little warmth reached the upper needle.
+  | lower_faint   // Too little reached the lower one, and the flow is too slow to explain that.
+  | heater_wire   // The capacitor didn't empty into the heater.
+  | overcharged   // The capacitor held more than the plant's cap, so it wasn't fired.
+  | undercharged  // It held too little to be worth firing.

@@ -1,4 +1,7 @@
 // What the tests of several modules share.
+import ./plants { Plant }
+import ./stems { Stem }
+import ./weather { Day }
 
 pub fn is_near(actual: F64, expected: F64, tolerance: F64) -> Bool {
   (actual - expected).abs() <= tolerance
@@ -8,4 +11,20 @@ pub fn is_near(actual: F64, expected: F64, tolerance: F64) -> Bool {
 pub fn line_source(mm: F64, cm_per_hour: F64, seconds: F64) -> F64 {
   distance = mm - cm_per_hour * 10.0 / 3600.0 * seconds
   100_000.0 / seconds * (-distance * distance / (4.0 * 0.25 * seconds)).exp()
+}
+
+// A plant that may be pulsed every 15 minutes, with all that the capacitor holds.
+pub fn plant(name: Str) -> Plant {
+  Plant { name, variety: "Typica", sapwood_cm2: 10.0, cooling_minutes: 15, cap_joules: 20 }
+}
+
+pub fn straight_stem(noon_cm_per_hour: F64) -> Stem {
+  Stem { noon_cm_per_hour, upper_mm: 6.0, lower_mm: 6.0 }
+}
+
+// Sunny days from 2027-01-01, with each night's marks for humid and windless, as in "yes,no".
+pub fn sunny_days(nights: [Str]) -> List<Day> {
+  var text = "date,sun_percent,night_humid,night_windless\n"
+  for at, marks in nights { text.add("2027-01-{(at + 1).zero_pad(2)},100,{marks}\n") }
+  weather.parse(text) catch e { panic("{e}") }
 }

@@ -4,7 +4,7 @@ import csv
 type Name = Text where not it.is_blank(), "can't be blank"
 type Area = F64 where 0.0 < it <= 10_000.0, "has to be above 0, and at most 10000"
 type Minutes = Int where 0 <= it <= 1_000_000
-type Thousandths = Decimal(3)
+pub type Thousandths = Decimal(3)
 pub type Joules = Thousandths where 0 < it <= 1_000_000, "has to be above 0, and at most 1000000"
 
 // What the logger is told about a plant.

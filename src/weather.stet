@@ -3,7 +3,7 @@ import csv
 import time
 
 type Percent = Int where 0 <= it <= 100
-type Mark = yes | no
+pub type Mark = yes | no
 
 pub data Day { date: time.Date, sun_percent: Percent, night_humid: Mark, night_windless: Mark }
 

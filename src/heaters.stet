@@ -1,0 +1,53 @@
+// The only code that fires a pulse. Whatever the schedule asks for, it looks at the capacitor and
+// the clock first.
+import ./fault { Fault }
+import ./plants { Plant }
+import ./rig { Rig, millivolt_error, most_millifarads, most_millivolts }
+
+// E = CV²/2, in nanojoules, with the largest capacitor and voltage that this reading allows.
+pub spec fn is_within_cap(millivolts: Int, plant: Plant) -> Bool {
+  highest = millivolts + millivolt_error
+  most_millifarads * highest * highest <= 2 * plant.cap_joules.units * 1_000_000
+}
+
+// The highest voltage, in millivolts, at which no capacitor could exceed the plant's cap.
+fn safe_millivolts(plant: Plant) -> Int {
+  (plant.cap_joules.units * 2_000_000 / most_millifarads).isqrt()
+}
+
+// Leaves room for the reading to be high, and then to be doubted.
+fn target_millivolts(plant: Plant) -> Int {
+  min(safe_millivolts(plant) - 2 * millivolt_error, most_millivolts)
+}
+
+// Call this `rig.charging_time` before the pulse.
+pub fn start_charging(plant: Plant) { Rig.charge(u16(target_millivolts(plant))) }
+
+pub type Heaters { pub readonly last_pulses: List<Duration?> }
+
+pub fn Heaters.new(count: Size) -> Heaters { Heaters { last_pulses: List.filled(count, none) } }
+
+// Takes two conversions, and leaves the capacitor bleeding. A charge that stayed in it could be too
+// much for the next plant.
+pub fn Heaters.pulse(edit self, plants: [Plant], at: Size) {
+  Rig.hold()
+  charged = Int(Rig.convert(:capacitor))
+  if charged + millivolt_error > safe_millivolts(plants[at]) { give_up(:overcharged) }
+  if charged < target_millivolts(plants[at]) / 2 { give_up(:undercharged) }
+
+  if @last_pulses[at] is some(last) and Rig.now() - last < plants[at].cooling_time() {
+    panic("the schedule asked to heat a stem that hasn't cooled")
+  }
+
+  // This counts as a pulse even if the heater turns out to be broken, since some heat may get in.
+  ended = Rig.fire(at)
+  @last_pulses[at] = max(ended, @last_pulses[at] else ended)
+
+  if Rig.convert(:capacitor) > charged / 2 { give_up(:heater_wire) }
+  Rig.bleed()
+}
+
+fn give_up(fault: Fault) {
+  Rig.bleed()
+  fail fault
+}

@@ -1,0 +1,75 @@
+import runtime
+import sim
+import tasks
+import ./helpers { plant, straight_stem, sunny_days }
+import ./plants { Joules }
+import ./simulation { Simulation }
+import ./stems { Stem }
+
+fn bench(plants: [Plant], stems: [Stem], charger_gain: F64 = 1.0) -> Simulation {
+  var simulation = Simulation(plants, stems, sunny_days(["no,no"]), 1)
+  simulation.charger_gain = charger_gain
+  simulation
+}
+
+fn charge_and_pulse(edit heaters: Heaters, plants: [Plant], at: Size, time: Duration) {
+  Rig.wait_until(time - rig.charging_time)
+  start_charging(plants[at])
+  Rig.wait_until(time)
+  heaters.pulse(plants, at)
+}
+
+// The simulation panics if a pulse is over its cap.
+test "any cap gets a pulse from a sound charger" (cap_joules: Joules) {
+  plants = [Plant { ..plant("a"), cap_joules }]
+  var heaters = Heaters(1), simulation = bench(plants, [straight_stem(0.0)])
+  with Rig = edit simulation { charge_and_pulse(edit heaters, plants, 0, 1m) }
+  expect heaters.last_pulses[0] == 1m + 10ms
+}
+
+test "a charger that overshoots or falls short fires nothing" {
+  (gain, expected) = each((1.01, Fault.overcharged), (9.0, :overcharged), (0.4, :undercharged))
+  plants = [Plant { ..plant("a"), cap_joules: 10 }]
+  var heaters = Heaters(1), simulation = bench(plants, [straight_stem(0.0)], gain)
+  var found: Fault? = none
+  with Rig = edit simulation {
+    charge_and_pulse(edit heaters, plants, 0, 1m) catch fault { found = fault }
+  }
+
+  expect found == expected and heaters.last_pulses[0] is none
+}
+
+test "what a broken heater left in the capacitor doesn't reach the next plant" {
+  plants = [plant("sturdy"), Plant { ..plant("seedling"), cap_joules: 2 }]
+  stems = [Stem { ..straight_stem(0.0), breaks: :heater }, straight_stem(0.0)]
+  var heaters = Heaters(2), simulation = bench(plants, stems)
+  with Rig = edit simulation {
+    expect charge_and_pulse(edit heaters, plants, 0, 60s) fails :heater_wire
+    charge_and_pulse(edit heaters, plants, 1, 63020ms)
+  }
+
+  expect heaters.last_pulses[1] is not none
+}
+
+// Returns why the second of two pulses panicked, if it did.
+fn pulse_twice(gap: Duration) -> Text? {
+  tasks.isolated(() => {
+    plants = [plant("a")]
+    var heaters = Heaters(1), simulation = bench(plants, [straight_stem(0.0)])
+    with Rig = edit simulation {
+      charge_and_pulse(edit heaters, plants, 0, 1m)
+      charge_and_pulse(edit heaters, plants, 0, 1m + gap)
+    }
+  }) catch _ {
+    return runtime.last_stop()?.message
+  }
+
+  none
+}
+
+test "a schedule that's a moment early is stopped before it fires" {
+  expect pulse_twice(15m) is none
+
+  sim.allow_panics(1)
+  expect pulse_twice(15m - 1us) is some(reason) and reason.contains("hasn't cooled")
+}
