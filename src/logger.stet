@@ -1,0 +1,118 @@
+// Interleaves many plants' measurements on one converter and one capacitor.
+//
+// Each second is cut into 40 slots of 25 ms, and a measurement has the same slot, its lane, in each
+// of its 160 seconds. That's time for two conversions, so its samples fall whole seconds from its
+// pulse. The lanes start 4 seconds apart, which gives each the capacitor to itself.
+import ./fault { Fault }
+import ./heaters { Heaters, start_charging }
+import ./measurement { Measurement, Second, seconds_after, seconds_before }
+import ./plants { Plant }
+import ./rig { Rig }
+import ./tally { Flow, Tally }
+import ./velocity
+import ./weather { Day }
+
+const seconds_per_turn = 4
+const lane_count = (seconds_before + seconds_after) / seconds_per_turn
+const slot_time = 1s / lane_count
+const charging_starts = -rig.charging_time.seconds()
+
+// Before this, the last pulse's warmth would bend the baseline, however short the cooling time is.
+const least_rest = 10m
+
+// One plant's hour.
+pub data Row { hour: Text, plant: Size, flow: Flow?, faults: List<Fault> }
+
+type Lane { plant: Size, second: Second, measurement: Measurement }
+
+// A plant, and the second of the run from which it may be measured.
+type Waiting { ready: Int, plant: Size }
+
+fn is_sooner(a: Waiting, b: Waiting) -> Bool { (a.ready, a.plant) < (b.ready, b.plant) }
+
+type Logger {
+  heaters: Heaters,
+  queue: Heap<Waiting>,
+  lanes: [Lane?; lane_count],
+  tallies: List<Tally>,
+}
+
+fn Logger.new(count: Size) -> Logger {
+  Logger {
+    heaters: Heaters(count),
+    queue: Heap.of(List.filled_by(count, plant => Waiting { ready: 0, plant }), is_sooner),
+    lanes: [none; lane_count],
+    tallies: List.filled(count, Tally()),
+  }
+}
+
+// Gives the lane that has just come free to the plant that has been ready for longest.
+fn Logger.start_turn(edit self, plants: [Plant], now: Int) {
+  Waiting { ready, plant } = @queue.peek() else return
+  if ready > now { return }
+
+  rest = max(plants[plant].cooling_time(), least_rest)
+  @queue.replace_first(Waiting { ready: now + seconds_before + rest.seconds(), plant }, is_sooner)
+  @lanes[now / seconds_per_turn % lane_count] = Lane {
+    plant,
+    second: -seconds_before,
+    measurement: Measurement(),
+  }
+}
+
+// Does the work of one slot, and returns whether the measurement is complete.
+fn Lane.step(edit self, edit heaters: Heaters, plants: [Plant]) -> Bool {
+  if @second == 0 {
+    heaters.pulse(plants, @plant)
+  } else {
+    upper = Rig.convert(:upper(@plant))
+    lower = Rig.convert(:lower(@plant))
+    @measurement.add(@second, upper, lower)
+  }
+
+  if @second == charging_starts {
+    @measurement.check_wires()  // There's no point in heating a stem that can't be read.
+    start_charging(plants[@plant])
+  }
+
+  if @second == seconds_after - 1 { return true }
+  @second += 1
+  false
+}
+
+fn Logger.serve(edit self, plants: [Plant], now: Int, slot: Size) {
+  edit lane = @lanes[slot] else return
+  plant = lane.plant
+  Rig.wait_until(now * 1s + slot * slot_time)
+  {
+    if not lane.step(edit @heaters, plants) { return }
+    @tallies[plant].add(velocity.read(lane.measurement.warmth(), velocity.straight))
+  } catch fault {
+    @tallies[plant].add_fault(fault)
+  }
+
+  @lanes[slot] = none
+}
+
+fn Logger.end_hour(edit self, day: Day, hour: Int) -> List<Row> {
+  name = day.hour_name(hour)
+  List.filled_by(@tallies.size, plant => {
+    tally = replace(edit @tallies[plant], Tally())
+    Row { hour: name, plant, flow: tally.flow(), faults: tally.faults }
+  })
+}
+
+// Logs from the first day's dawn to the end of the last one's night, and reports each hour as it
+// ends. A measurement belongs to the hour in which it's finished.
+pub fn run<E>(plants: [Plant], days: [Day], report: fn([Row]) fails E) {
+  end = days.size * 86_400
+  var logger = Logger(plants.size)
+  for now in 0..end {
+    if now % seconds_per_turn == 0 and now + seconds_before + seconds_after <= end {
+      logger.start_turn(plants, now)
+    }
+
+    for slot in 0..lane_count { logger.serve(plants, now, slot) }
+    if now % 3600 == 3599 { report(logger.end_hour(days[now / 86_400], now / 3600 % 24)) }
+  }
+}

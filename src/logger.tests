@@ -1,0 +1,89 @@
+// The simulation panics at a pulse that's too soon or too strong, or a slot that overruns, so each
+// of these tests checks those too.
+import math { pi }
+import ./helpers { is_near, plant, straight_stem, sunny_days }
+import ./simulation { Simulation }
+import ./stems { Stem }
+
+fn log(plants: [Plant], stems: [Stem], nights: [Str], charger_gain: F64 = 1.0) -> List<Row> {
+  days = sunny_days(nights)
+  var simulation = Simulation(plants, stems, days, 1), rows = List<Row>()
+  simulation.charger_gain = charger_gain
+  with Rig = edit simulation { run(plants, days, hour => rows.extend(hour)) }
+  rows
+}
+
+fn Row.speed(self) -> F64 { @flow?.cm_per_hour else panic("there's no flow at {@hour}") }
+
+fn rows_of(rows: [Row], plant: Size) -> List<Row> { rows.filter(row => row.plant == plant) }
+
+// How far the warmth travels on a sunny day, which is the area under half a sine wave.
+fn sunny_day_cm(noon_cm_per_hour: F64) -> F64 { noon_cm_per_hour * 24.0 / pi }
+
+test "a day's flow is close to what the stem carried, from a trickle to a torrent" {
+  speeds = [0.0, 5.0, 30.0, 60.0, 150.0, 300.0]
+  plants = speeds.map(speed => plant("{speed}"))
+  rows = log(plants, speeds.map(speed => straight_stem(speed)), ["yes,yes"])
+  expect rows.size == 24 * speeds.size and rows.all(row => row.faults.is_empty())
+  for at, speed in speeds {
+    own = rows_of(rows, at)
+    carried = sunny_day_cm(speed)
+    expect is_near(own.sum(row => row.speed()), carried, 0.5 + carried * 0.02)
+    expect is_near(own[5].speed(), speed * 0.989, 0.1 + speed * 0.03)  // From 11:00 to noon.
+    expect own[13..].all(row => is_near(row.speed(), 0.0, 0.1))
+  }
+}
+
+test "the method follows the flow through the day" {
+  rows = log([plant("a")], [straight_stem(65.0)], ["no,no"])
+  labels = rows[..13].map(row => row.flow?.methods.label else "none")
+  expect labels.join(" ")
+    == "ratio ratio ratio+peak peak peak peak peak peak peak ratio+peak ratio ratio ratio"
+}
+
+test "a broken probe gives its fault and no flow, and its neighbor carries on" {
+  sound = straight_stem(12.0)
+  cases: List<(Stem, Fault)> = [
+    (Stem { ..sound, breaks: :upper }, :upper_wire),
+    (Stem { ..sound, breaks: :lower }, :lower_wire),
+    (Stem { ..sound, breaks: :heater }, :heater_wire),
+    (Stem { ..sound, upper_mm: 30.0 }, :upper_faint),
+    (Stem { ..sound, lower_mm: 30.0 }, :lower_faint),
+  ]
+
+  plants = List.filled(cases.size, plant("broken")) + [Plant { ..plant("sound"), cap_joules: 8 }]
+  rows = log(plants, cases.map(((stem, _)) => stem) + [sound], ["yes,yes"])
+  for at, (_, fault) in cases {
+    expect rows_of(rows, at).all(row => row.flow is none and row.faults == [fault])
+  }
+
+  neighbor = rows_of(rows, cases.size)
+  expect neighbor.all(row => row.faults.is_empty())
+  expect is_near(neighbor.sum(row => row.speed()), sunny_day_cm(12.0), 2.0)
+}
+
+test "a runaway charger costs the readings, and not the plant" {
+  rows = log([plant("a")], [straight_stem(20.0)], ["no,no"], charger_gain: 1.5)
+  expect rows.all(row => row.flow is none and row.faults == [Fault.overcharged])
+}
+
+test "each plant is pulsed as often as its own cooling time allows, and no more" {
+  plants = [0, 10, 59, 239, 2000].map(cooling_minutes => Plant { ..plant("a"), cooling_minutes })
+  rows = log(plants, List.filled(5, straight_stem(20.0)), ["no,no"])
+  counts = List.filled_by(5, at => rows_of(rows, at).sum(row => row.flow?.readings else 0))
+  expect counts == [131, 131, 24, 6, 1]
+}
+
+test "900 plants, which fill every lane, each get their own flow every hour" {
+  set_time_limit(120s)
+  stems = List.filled_by(900, at => straight_stem(F64(at % 7) * 10.0))
+  rows = log(List.filled(900, plant("a")), stems, ["no,no"])
+  expect rows.all(row => row.faults.is_empty())
+
+  // The last 39 are still being measured as the first hour ends.
+  expect rows[..900].count(row => row.flow is none) == 39
+  expect rows[900..].all(row => row.flow?.readings == 1)
+  for row in rows[20 * 900..21 * 900] {
+    expect is_near(row.speed(), F64(row.plant % 7) * 0.8, 0.25)
+  }
+}

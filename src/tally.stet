@@ -1,0 +1,66 @@
+// Adds up one plant's readings and faults for one hour.
+import ./fault { Fault }
+import ./velocity { Reading }
+
+pub table Methods | label: Str {
+  ratio           | "ratio"
+  peak            | "peak"
+  both            | "ratio+peak"
+}
+
+// The mean of an hour's readings. There's no way to have the number without its methods.
+pub data Flow { cm_per_hour: F64, methods: Methods, readings: Int }
+
+pub type Tally {
+  cm_per_hour_sum: F64 = 0.0,
+  pub readonly by_ratio: Size = 0,
+  pub readonly by_peak: Size = 0,
+  pub readonly faults: List<Fault> = [],
+}
+
+pub fn Tally.new() -> Tally { Tally {} }
+
+pub fn Tally.add(edit self, reading: Reading) {
+  claim @by_ratio == old @by_ratio + Int(reading.method is :ratio)
+  claim @by_peak == old @by_peak + Int(reading.method is :peak)
+
+  @cm_per_hour_sum += reading.cm_per_hour
+  match reading.method {
+    :ratio => @by_ratio += 1
+    :peak => @by_peak += 1
+  }
+}
+
+pub fn Tally.add_fault(edit self, fault: Fault) {
+  claim @faults.has(fault) and @by_ratio == old @by_ratio and @by_peak == old @by_peak
+
+  @faults.push_unique(fault)
+}
+
+pub fn Tally.flow(self) -> Flow? {
+  claim (result is none) == (@by_ratio == 0 and @by_peak == 0)
+
+  // It names each method that gave a reading, and no other.
+  claim if result is some(flow) {
+    (flow.methods is :ratio | :both) == (@by_ratio > 0)
+      and (flow.methods is :peak | :both) == (@by_peak > 0)
+  }
+
+  readings = @by_ratio + @by_peak
+  if readings == 0 { return none }
+
+  methods: Methods = if @by_peak == 0 { :ratio } else if @by_ratio == 0 { :peak } else { :both }
+  Flow { cm_per_hour: @cm_per_hour_sum / F64(readings), methods, readings }
+}
+
+test "an hour's flow is the mean of its readings, by either method" {
+  var tally = Tally()
+  tally.add_fault(:heater_wire)
+  tally.add_fault(:heater_wire)
+  expect tally.flow() is none and tally.faults == [Fault.heater_wire]
+
+  tally.add(Reading { cm_per_hour: 30.0, method: :ratio })
+  expect tally.flow() == Flow { cm_per_hour: 30.0, methods: :ratio, readings: 1 }
+  tally.add(Reading { cm_per_hour: 50.0, method: :peak })
+  expect tally.flow() == Flow { cm_per_hour: 40.0, methods: :both, readings: 2 }
+}
