@@ -19,7 +19,7 @@ pub data Stem {
   lower_mm: Distance,
   breaks: Part? = none,
   breaks_after_hours: Hours? = none,  // Without this, it's broken from the start.
-}
+} where breaks is not none or breaks_after_hours is none, "breaks_after_hours needs breaks"
 
 pub Stem is csv.Csv
 

@@ -30,7 +30,7 @@ pub Problem is Shown {
   fn text(self) -> LogLine {
     match self {
       :no_days => "there are no days"
-      :out_of_order(date) => "{date} isn't the day after the row above it"
+      :out_of_order(date) => "the date {date} isn't the day after the row above it"
       :too_late(date) => "the night of {date} ends after the calendar does"
     }
   }
