@@ -10,7 +10,7 @@ const cm_per_hour = 360.0     // In one mm/s.
 
 // The rises are averaged from 60 to 99 seconds after the pulse, and their ratio is the one at about
 // this time.
-const ratio_seconds = 77.0
+pub const ratio_seconds = 77.0
 
 // A smaller rise, in millikelvins, is mostly noise.
 const least_rise = 30.0
@@ -42,7 +42,8 @@ pub type Method = ratio | peak
 
 pub data Reading { cm_per_hour: F64, method: Method }
 
-fn Warmth.log_ratio(self) -> F64? {
+// Returns none if either needle is too faint.
+pub fn Warmth.log_ratio(self) -> F64? {
   if @upper_rise < least_rise or @lower_rise < least_rise { return none }
   (@upper_rise / @lower_rise).ln()
 }

@@ -1,0 +1,81 @@
+// Works out where a probe's needles really are, from nights when the sap stands still.
+//
+// In still wood, a needle x mm from the heater is warmest after x² / 4D seconds, which places the
+// upper one. The ratio of the two rises then places the lower one. That corrects both methods,
+// where subtracting the night's apparent flow would only correct the ratio's.
+import ./fault { Fault }
+import ./velocity { Reading, Spacing, Warmth, diffusivity, ratio_seconds }
+import ./weather { Day }
+
+// The still hours are 22:00 to 05:00. These count from dawn.
+const first_still_hour = 16
+const last_still_hour = 22
+
+// A needle that's further than this from its place needs a new hole.
+const most_crooked_mm = 2.0
+
+pub data Zero { spacing: Spacing, night: Day }
+
+// Tonight's running sums. `heard` also counts the pulses that were too faint or had no peak.
+type NightSums { heard: Int = 0, usable: Int = 0, peak_seconds: F64 = 0.0, log_ratios: F64 = 0.0 }
+
+// Returns none unless both needles are near where they should be.
+fn NightSums.spacing(self) -> Spacing? {
+  if @usable == 0 { return none }
+  upper_squared = 4.0 * diffusivity * @peak_seconds / F64(@usable)
+  lower_squared = upper_squared + 4.0 * diffusivity * ratio_seconds * @log_ratios / F64(@usable)
+  if lower_squared < 0.0 { return none }
+
+  spacing = Spacing { upper: upper_squared.sqrt(), lower: lower_squared.sqrt() }
+  if (spacing.upper - velocity.straight.upper).abs() > most_crooked_mm { return none }
+  if (spacing.lower - velocity.straight.lower).abs() > most_crooked_mm { return none }
+  spacing
+}
+
+spec fn is_humid_and_windless(day: Day) -> Bool {
+  day.night_humid is :yes and day.night_windless is :yes
+}
+
+pub type Probe {
+  pub readonly zero: Zero? = none,
+  is_too_crooked: Bool = false,
+  tonight: NightSums = NightSums {},
+}
+  claim if @zero is some(zero) { is_humid_and_windless(zero.night) }
+
+pub fn Probe.new() -> Probe { Probe {} }
+
+// Until its first still night, a probe is taken to be straight.
+pub fn Probe.read(self, warmth: Warmth) -> Reading {
+  reading = velocity.read(warmth, @zero?.spacing else velocity.straight)
+  if @is_too_crooked { fail Fault.too_crooked }
+  reading
+}
+
+// Notes a measurement that ended in this hour of the day, counted from dawn.
+pub fn Probe.observe(edit self, warmth: Warmth, day: Day, hour: Int) {
+  claim identical(@zero, old @zero)
+
+  // What's measured by day, or on any other night, leaves no trace.
+  claim if not (is_humid_and_windless(day) and 22 <= 6 + hour < 24 + 5) {
+    identical(self, old self)
+  }
+
+  if not day.has_still_night() or not first_still_hour <= hour <= last_still_hour { return }
+  @tonight.heard += 1
+  (some(peak), some(log_ratio)) = (warmth.peak, warmth.log_ratio()) else return
+  @tonight.usable += 1
+  @tonight.peak_seconds += peak.seconds
+  @tonight.log_ratios += log_ratio
+}
+
+// Sets the zero as a still night's last hour ends.
+pub fn Probe.end_hour(edit self, day: Day, hour: Int) {
+  claim if not is_humid_and_windless(day) { identical(self, old self) }
+  claim identical(@zero, old @zero) or (@zero is some(zero) and zero.night == day)
+
+  if not day.has_still_night() or hour != last_still_hour or @tonight.heard == 0 { return }
+  found = replace(edit @tonight, NightSums {}).spacing()
+  @is_too_crooked = found is none
+  if found is some(spacing) { @zero = Zero { spacing, night: day } }
+}
