@@ -5,6 +5,7 @@ pub type Fault =
   | lower_wire    // The same, of the lower one.
   | upper_faint   // Too little warmth reached the upper needle.
   | lower_faint   // Too little reached the lower one, and the flow is too slow to explain that.
+  | both_faint    // Too little reached either. The cap may be too low.
   | too_crooked   // The last still night couldn't find both needles near their places.
   | heater_wire   // The capacitor didn't empty into the heater.
   | overcharged   // The capacitor held more than the plant's cap, so it wasn't fired.

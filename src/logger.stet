@@ -3,13 +3,14 @@
 // Each second is cut into 40 slots of 25 ms, and a measurement has the same slot, its lane, in each
 // of its 160 seconds. That's time for two conversions, so its samples fall whole seconds from its
 // pulse. The lanes start 4 seconds apart, which gives each the capacitor to itself.
+import time
 import ./fault { Fault }
 import ./heaters { Heaters, start_charging }
 import ./measurement { Measurement, Second, seconds_after, seconds_before }
 import ./plants { Plant }
+import ./probe { Probe }
 import ./rig { Rig }
 import ./tally { Flow, Tally }
-import ./velocity
 import ./weather { Day }
 
 const seconds_per_turn = 4
@@ -21,7 +22,16 @@ const charging_starts = -rig.charging_time.seconds()
 const least_rest = 10m
 
 // One plant's hour.
-pub data Row { hour: Text, plant: Size, flow: Flow?, faults: List<Fault> }
+pub data Row {
+  hour: Text,
+  plant: Size,
+  flow: Flow?,
+  zero_night: time.Date?,  // The night whose zero the hour's readings used.
+  faults: List<Fault>,
+}
+
+// An hour of the run, counted from its day's dawn.
+type Hour { day: Day, since_dawn: Int }
 
 type Lane { plant: Size, second: Second, measurement: Measurement }
 
@@ -34,6 +44,7 @@ type Logger {
   heaters: Heaters,
   queue: Heap<Waiting>,
   lanes: [Lane?; lane_count],
+  probes: List<Probe>,
   tallies: List<Tally>,
 }
 
@@ -42,6 +53,7 @@ fn Logger.new(count: Size) -> Logger {
     heaters: Heaters(count),
     queue: Heap.of(List.filled_by(count, plant => Waiting { ready: 0, plant }), is_sooner),
     lanes: [none; lane_count],
+    probes: List.filled(count, Probe()),
     tallies: List.filled(count, Tally()),
   }
 }
@@ -80,13 +92,15 @@ fn Lane.step(edit self, edit heaters: Heaters, plants: [Plant]) -> Bool {
   false
 }
 
-fn Logger.serve(edit self, plants: [Plant], now: Int, slot: Size) {
+fn Logger.serve(edit self, plants: [Plant], hour: Hour, now: Int, slot: Size) {
   edit lane = @lanes[slot] else return
   plant = lane.plant
   Rig.wait_until(now * 1s + slot * slot_time)
   {
     if not lane.step(edit @heaters, plants) { return }
-    @tallies[plant].add(velocity.read(lane.measurement.warmth(), velocity.straight))
+    warmth = lane.measurement.warmth()
+    @probes[plant].observe(warmth, hour.day, hour.since_dawn)
+    @tallies[plant].add(@probes[plant].read(warmth))
   } catch fault {
     @tallies[plant].add_fault(fault)
   }
@@ -94,11 +108,13 @@ fn Logger.serve(edit self, plants: [Plant], now: Int, slot: Size) {
   @lanes[slot] = none
 }
 
-fn Logger.end_hour(edit self, day: Day, hour: Int) -> List<Row> {
-  name = day.hour_name(hour)
+fn Logger.end_hour(edit self, hour: Hour) -> List<Row> {
+  name = hour.day.hour_name(hour.since_dawn)
   List.filled_by(@tallies.size, plant => {
     tally = replace(edit @tallies[plant], Tally())
-    Row { hour: name, plant, flow: tally.flow(), faults: tally.faults }
+    zero_night = @probes[plant].zero?.night.date
+    @probes[plant].end_hour(hour.day, hour.since_dawn)
+    Row { hour: name, plant, flow: tally.flow(), zero_night, faults: tally.faults }
   })
 }
 
@@ -108,11 +124,12 @@ pub fn run<E>(plants: [Plant], days: [Day], report: fn([Row]) fails E) {
   end = days.size * 86_400
   var logger = Logger(plants.size)
   for now in 0..end {
+    hour = Hour { day: days[now / 86_400], since_dawn: now / 3600 % 24 }
     if now % seconds_per_turn == 0 and now + seconds_before + seconds_after <= end {
       logger.start_turn(plants, now)
     }
 
-    for slot in 0..lane_count { logger.serve(plants, now, slot) }
-    if now % 3600 == 3599 { report(logger.end_hour(days[now / 86_400], now / 3600 % 24)) }
+    for slot in 0..lane_count { logger.serve(plants, hour, now, slot) }
+    if now % 3600 == 3599 { report(logger.end_hour(hour)) }
   }
 }

@@ -1,7 +1,9 @@
 // The simulation panics at a pulse that's too soon or too strong, or a slot that overruns, so each
 // of these tests checks those too.
 import math { pi }
+import random
 import ./helpers { is_near, plant, straight_stem, sunny_days }
+import ./plants { Thousandths }
 import ./simulation { Simulation }
 import ./stems { Stem }
 
@@ -86,4 +88,53 @@ test "900 plants, which fill every lane, each get their own flow every hour" {
   for row in rows[20 * 900..21 * 900] {
     expect is_near(row.speed(), F64(row.plant % 7) * 0.8, 0.25)
   }
+}
+
+test "a crooked probe is wrong until a still night, and right by both methods after it" {
+  stem = Stem { ..straight_stem(80.0), upper_mm: 6.9, lower_mm: 5.4 }
+  rows = log([plant("a")], [stem], ["yes,no", "no,yes", "yes,yes", "no,no", "no,no"])
+  expect rows[..71].all(row => row.zero_night is none)
+  expect rows[71..].all(row => row.zero_night == time.Date.of(2027, 1, 3))
+
+  expect rows[5].speed() < 65.0 and rows[70].speed() < -3.0
+  for day in 3..5 {
+    expect is_near(rows[day * 24 + 5].speed(), 79.1, 1.0)
+    expect is_near(rows[day * 24 + 20].speed(), 6.4, 0.1)  // The night's own flow isn't zeroed.
+  }
+}
+
+// Whatever the probe and however weak the pulse, a number that's printed can be trusted. And a
+// probe within 1 mm of straight, with 8 J or more, is never refused.
+test "once a still night has passed, a flow is either close or withheld with a fault" {
+  set_time_limit(120s)
+  var rng = random.new(each(1, 2)), plants = List<Plant>(), stems = List<Stem>()
+  for _ in 0..200 {
+    millijoules = rng.between(1, 20_000) / rng.between(1, 4)
+    plants.push(Plant { ..plant("a"), cap_joules: Thousandths.units(max(millijoules, 1)) })
+    stems.push(Stem {
+      noon_cm_per_hour: 300.0 * rng.float().powi(2),
+      upper_mm: 3.0 + 7.0 * rng.float(),
+      lower_mm: 3.0 + 7.0 * rng.float(),
+    })
+  }
+
+  rows = log(plants, stems, ["yes,yes", "no,no"])
+  var measured = 0
+  for hour in [5, 6, 14, 20] {  // The hours around noon, and at night, when flow is steady.
+    for row in rows[(24 + hour) * 200..(25 + hour) * 200] {
+      stem = stems[row.plant]
+      is_well_placed = is_near(stem.upper_mm, 6.0, 1.0) and is_near(stem.lower_mm, 6.0, 1.0)
+      if is_well_placed and plants[row.plant].cap_joules >= 8 { expect row.faults.is_empty() }
+
+      truth = stem.noon_cm_per_hour * (if hour < 12 { 0.989 } else { 0.08 })
+      if row.flow is none {
+        expect not row.faults.is_empty()
+      } else {
+        measured += 1
+        expect (row.speed() - truth).abs() <= 1.0 + truth * 0.05
+      }
+    }
+  }
+
+  expect measured > 100  // Most of these probes are too crooked or too weak to be read.
 }

@@ -17,13 +17,23 @@ test "it prints each plant's flow and faults for each hour" with scenarios {
     lines = result.stdout.lines()
     expect result.exit_code == 0 and result.stderr == "" and lines.size == 1 + 2 * 24
     expect lines[..7].join("\n") == """
-      hour,plant,variety,grams_per_hour,cm_per_hour,method,readings,faults
-      2027-01-08T06:00,a,Typica,14.5,2.17,ratio,4,
-      2027-01-08T06:00,b,Geisha,11.6,2.16,ratio,4,
-      2027-01-08T07:00,a,Typica,50.7,7.58,ratio,4,
-      2027-01-08T07:00,b,Geisha,33.6,6.26,ratio,2,upper_wire
-      2027-01-08T08:00,a,Typica,82.6,12.33,ratio,4,
-      2027-01-08T08:00,b,Geisha,,,,0,upper_wire
+      hour,plant,variety,grams_per_hour,cm_per_hour,method,readings,zero_night,faults
+      2027-01-08T06:00,a,Typica,14.5,2.17,ratio,4,,
+      2027-01-08T06:00,b,Geisha,11.6,2.16,ratio,4,,
+      2027-01-08T07:00,a,Typica,50.7,7.58,ratio,4,,
+      2027-01-08T07:00,b,Geisha,33.6,6.26,ratio,2,,upper_wire
+      2027-01-08T08:00,a,Typica,82.6,12.33,ratio,4,,
+      2027-01-08T08:00,b,Geisha,,,,0,,upper_wire
+      """
+  })
+}
+
+test "a still night's zero is used, and named, from 05:00" with scenarios {
+  with_tool(() => {
+    write_file("plants", plants_header + "a,Typica,10,15,20,20,6.7,5.6,,\n")
+    expect run_command("plants days").stdout.lines().last_items(2).join("\n") == """
+      2027-01-09T04:00,a,Typica,-17.5,-2.61,ratio,4,,
+      2027-01-09T05:00,a,Typica,-0.2,-0.03,ratio,3,2027-01-08,
       """
   })
 }

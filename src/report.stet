@@ -3,7 +3,8 @@ import csv
 import ./logger { Row }
 import ./plants { Plant }
 
-pub const hourly_header = "hour,plant,variety,grams_per_hour,cm_per_hour,method,readings,faults\n"
+pub const hourly_header =
+  "hour,plant,variety,grams_per_hour,cm_per_hour,method,readings,zero_night,faults\n"
 
 // An hour with no reading has empty cells, so that nobody takes it for an hour with no flow.
 pub fn hourly(rows: [Row], plants: [Plant]) -> Text {
@@ -22,6 +23,7 @@ pub fn hourly(rows: [Row], plants: [Plant]) -> Text {
     }
 
     out.write_cell("{row.flow?.readings else 0}")
+    out.write_cell(if row.zero_night is some(date) { "{date}" } else { "" })
     out.write_cell(row.faults.map(fault => fault.name).join(" "))
     out.end_row()
   }

@@ -1,19 +1,21 @@
 import ./helpers { plant }
 import ./tally { Flow }
 
-fn row_with(flow: Flow?) -> Row { Row { hour: "2027-01-01T06:00", plant: 0, flow, faults: [] } }
+fn row_with(flow: Flow?) -> Row {
+  Row { hour: "2027-01-01T06:00", plant: 0, flow, zero_night: none, faults: [] }
+}
 
 test "a flow is printed with its method" {
   (methods, label) = each((tally.Methods.ratio, "ratio"), (:peak, "peak"), (:both, "ratio+peak"))
   expect hourly([row_with(Flow { cm_per_hour: -4.18, methods, readings: 3 })], [plant("a")])
-    == "2027-01-01T06:00,a,Typica,-28.0,-4.18,{label},3,\n"
+    == "2027-01-01T06:00,a,Typica,-28.0,-4.18,{label},3,,\n"
 }
 
 test "an hour with no reading has its faults and no number" {
   row = Row { ..row_with(none), faults: [:heater_wire, :upper_wire] }
-  expect hourly([row], [plant("a")]) == "2027-01-01T06:00,a,Typica,,,,0,heater_wire upper_wire\n"
+  expect hourly([row], [plant("a")]) == "2027-01-01T06:00,a,Typica,,,,0,,heater_wire upper_wire\n"
 }
 
 test "a name can't break the table" {
-  expect hourly([row_with(none)], [plant("a,b")]) == "2027-01-01T06:00,\"a,b\",Typica,,,,0,\n"
+  expect hourly([row_with(none)], [plant("a,b")]) == "2027-01-01T06:00,\"a,b\",Typica,,,,0,,\n"
 }

@@ -15,8 +15,11 @@ pub const ratio_seconds = 77.0
 // A smaller rise, in millikelvins, is mostly noise.
 const least_rise = 30.0
 
+// A ratio also needs this much at one needle or the other, or the noise would swamp a slow flow.
+const least_warmer_rise = 200.0
+
 // A peak is flat on top, so it takes more warmth than that to time a single one.
-const least_peak_rise = 200.0
+const least_peak_rise = 500.0
 
 // Above this many cm/h, little warmth reaches the lower needle, and the peak is the better guide.
 const fastest_ratio = 40.0
@@ -42,9 +45,11 @@ pub type Method = ratio | peak
 
 pub data Reading { cm_per_hour: F64, method: Method }
 
-// Returns none if either needle is too faint.
+fn Warmth.are_both_faint(self) -> Bool { max(@upper_rise, @lower_rise) < least_warmer_rise }
+
+// Returns none if the needles are too faint.
 pub fn Warmth.log_ratio(self) -> F64? {
-  if @upper_rise < least_rise or @lower_rise < least_rise { return none }
+  if @are_both_faint() or min(@upper_rise, @lower_rise) < least_rise { return none }
   (@upper_rise / @lower_rise).ln()
 }
 
@@ -79,6 +84,7 @@ pub fn read(warmth: Warmth, spacing: Spacing) -> Reading {
     (some(slow), some(fast)) if slow > fastest_ratio => Reading { cm_per_hour: fast, method: :peak }
     (some(slow), _) => Reading { cm_per_hour: slow, method: :ratio }
     (none, some(fast)) => Reading { cm_per_hour: fast, method: :peak }
+    (none, none) if warmth.are_both_faint() => fail Fault.both_faint
     (none, none) if warmth.upper_rise < least_rise => fail Fault.upper_faint
     (none, none) => fail Fault.lower_faint
   }

@@ -43,3 +43,15 @@ test "a cold upper needle gives no flow, even if its noise has a peak" {
   warmth = Warmth { upper_rise: 1.0, lower_rise: 900.0, peak: Peak { seconds: 9.0, rise: 4.0 } }
   expect read(warmth, straight) fails :upper_faint
 }
+
+// With the converter's noise, such peaks were timed up to a quarter wrong.
+test "a weak pulse's peak isn't trusted" {
+  warmth = Warmth { upper_rise: 210.0, lower_rise: 9.0, peak: Peak { seconds: 30.0, rise: 260.0 } }
+  expect read(warmth, straight) fails :lower_faint
+}
+
+// And such ratios were 2 cm/h out.
+test "nor is its ratio" {
+  warmth = Warmth { upper_rise: 45.0, lower_rise: 40.0, peak: Peak { seconds: 36.0, rise: 55.0 } }
+  expect read(warmth, straight) fails :both_faint
+}

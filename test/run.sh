@@ -1,11 +1,13 @@
 #!/bin/sh
-# Runs the built program, $PROGRAM, with every lane of the converter busy for two days.
+# Runs the built program, $PROGRAM, with every lane of the converter busy for two days. Most of
+# the probes are crooked, and the first night corrects them.
 set -eu
 
 awk 'BEGIN {
   printf "name,variety,sapwood_cm2,cooling_minutes,cap_joules,"
   print "noon_cm_per_hour,upper_mm,lower_mm,breaks,breaks_after_hours"
-  for (i = 0; i < 900; i++) printf "p%d,Typica,10,15,%d,%d,6,6,,\n", i, 8 + i % 15, 5 + i % 120
+  for (i = 0; i < 900; i++) printf "p%d,Typica,10,15,%d,%d,%.1f,%.1f,,\n",
+    i, 8 + i % 15, 5 + i % 120, 5.4 + i % 13 / 10, 5.5 + i % 11 / 10
 }' > plants.csv
 
 cat > weather.csv <<END
