@@ -27,9 +27,24 @@ pub type Heaters { pub readonly last_pulses: List<Duration?> }
 
 pub fn Heaters.new(count: Size) -> Heaters { Heaters { last_pulses: List.filled(count, none) } }
 
+// No pulse so far has ended after the time that's recorded for its plant.
+pub spec fn Heaters.remembers_every_pulse(self) -> Bool {
+  every Rig.fire(at) returned ended {
+    at < @last_pulses.size and @last_pulses[at] is some(last) and ended <= last
+  }
+}
+
 // Takes two conversions, and leaves the capacitor bleeding. A charge that stayed in it could be too
 // much for the next plant.
 pub fn Heaters.pulse(edit self, plants: [Plant], at: Size) {
+  // The charger is off from before the capacitor is read until after the one pulse.
+  claim before Rig.convert(_) { Rig.hold called }
+  claim Rig.charge never called and Rig.fire.calls.size <= 1
+
+  // A pulse is never dropped without a fault, and no charge is left for the next plant.
+  claim if succeeds { Rig.fire(at) called }
+  claim after Rig.convert(_) returned _ { Rig.bleed called }
+
   Rig.hold()
   charged = Int(Rig.convert(:capacitor))
   if charged + millivolt_error > safe_millivolts(plants[at]) { give_up(:overcharged) }

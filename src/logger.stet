@@ -5,7 +5,7 @@
 // pulse. The lanes start 4 seconds apart, which gives each the capacitor to itself.
 import time
 import ./fault { Fault }
-import ./heaters { Heaters, start_charging }
+import ./heaters { Heaters, is_within_cap, start_charging }
 import ./measurement { Measurement, Second, seconds_after, seconds_before }
 import ./plants { Plant }
 import ./probe { Probe }
@@ -121,15 +121,40 @@ fn Logger.end_hour(edit self, hour: Hour) -> List<Row> {
 // Logs from the first day's dawn to the end of the last one's night, and reports each hour as it
 // ends. A measurement belongs to the hour in which it's finished.
 pub fn run<E>(plants: [Plant], days: [Day], report: fn([Row]) fails E) {
+  // A stem is never heated again before its cooling time has passed, by the rig's own clock.
+  claim before Rig.fire(at) {
+    every Rig.fire(earlier) returned ended {
+      earlier != at
+        or (last Rig.now returned time_now
+          and time_now.micros() - ended.micros() >= plants[at].cooling_minutes * 60_000_000)
+    }
+  }
+
+  // No pulse exceeds its energy cap, by the reading of the capacitor that was just taken.
+  claim before Rig.fire(at) {
+    last Rig.convert(channel) returned millivolts
+      and channel is :capacitor
+      and is_within_cap(millivolts, plants[at])
+  }
+
+  claim never uses Rig.fire except [Heaters.pulse]
+
   end = days.size * 86_400
   var logger = Logger(plants.size)
   for now in 0..end {
+    invariant logger.heaters.remembers_every_pulse()
+
     hour = Hour { day: days[now / 86_400], since_dawn: now / 3600 % 24 }
     if now % seconds_per_turn == 0 and now + seconds_before + seconds_after <= end {
       logger.start_turn(plants, now)
     }
 
-    for slot in 0..lane_count { logger.serve(plants, hour, now, slot) }
+    for slot in 0..lane_count {
+      invariant logger.heaters.remembers_every_pulse()
+
+      logger.serve(plants, hour, now, slot)
+    }
+
     if now % 3600 == 3599 { report(logger.end_hour(hour)) }
   }
 }
