@@ -13,6 +13,26 @@
 2. No pulse exceeds its plant's energy cap, whatever the charger does.
 3. Every result names the method used.
 4. Only nights marked humid and windless may change a probe's zero.
-5. A broken probe shows up as a fault, and never as a flow or as another plant's trouble.
+5. A broken wire or heater shows up as a fault, and never as a flow or another plant's trouble.
 6. The flow that's printed is close to what the plant drank, however the day warms or cools.
 7. A measurement keeps only a few running sums, and never its samples.
+
+## Other rules
+- A stem rests for at least 10 minutes, however short its cooling time. Its next measurement then
+  starts with a minute of baseline, so a cooling time of 15 minutes gives a pulse every 16.
+- The rig fires at most 900 pulses an hour, and the plant that has been ready for longest goes
+  first. With more plants than that, or a cooling time of an hour or more, some rows have no reading.
+- An hour with no reading has empty cells for its flow and method, and never a 0.
+- A reading belongs to the hour in which it's finished, 100 seconds after its pulse. No measurement
+  is started that the run would cut short.
+- A measurement with a fault is left out of its hour, and the plant is tried again after its rest.
+  A stem isn't heated if a needle's wire is already broken.
+- A pulse into a broken heater counts toward the cooling time.
+- A new zero takes effect at 05:00, and replaces the last one. A still night in which a probe
+  finished no measurement changes nothing.
+- A probe that's `too_crooked` keeps its old zero, and gives no flow until a later still night
+  finds its needles.
+- If only one method has an answer, it's used, even on the other side of 40 cm/h. The peak is never
+  used below 25 cm/h.
+- Downward flow is negative, and only the ratio can read it.
+- All wood is taken to have a diffusivity of 0.25 mm²/s and a heat capacity of 2.8 J/cm³K.
