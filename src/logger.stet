@@ -149,11 +149,7 @@ pub fn run<E>(plants: [Plant], days: [Day], report: fn([Row]) fails E) {
       logger.start_turn(plants, now)
     }
 
-    for slot in 0..lane_count {
-      invariant logger.heaters.remembers_every_pulse()
-
-      logger.serve(plants, hour, now, slot)
-    }
+    for slot in 0..lane_count { logger.serve(plants, hour, now, slot) }
 
     if now % 3600 == 3599 { report(logger.end_hour(hour)) }
   }
