@@ -11,6 +11,10 @@ test "a flow is printed with its method" {
     == "2027-01-01T06:00,a,Typica,-28.0,-4.18,{label},3,,\n"
 }
 
+test "a flow that rounds to nothing has no sign" {
+  expect rounded(-0.004, 2) == "0.00" and rounded(-0.006, 2) == "-0.01"
+}
+
 test "an hour with no reading has its faults and no number" {
   row = Row { ..row_with(none), faults: [:heater_wire, :upper_wire] }
   expect hourly([row], [plant("a")]) == "2027-01-01T06:00,a,Typica,,,,0,,heater_wire upper_wire\n"
