@@ -1,5 +1,6 @@
 // The simulation panics at a pulse that's too soon or too strong, or a slot that overruns, so each
 // of these tests checks those too.
+import bytes
 import math { pi }
 import random
 import ./helpers { is_near, plant, straight_stem, sunny_days }
@@ -137,4 +138,14 @@ test "once a still night has passed, a flow is either close or withheld with a f
   }
 
   expect measured > 100  // Most of these probes are too crooked or too weak to be read.
+}
+
+// A Plain value owns no other memory, so it's never any larger than this.
+fn fixed_size<T: Plain>(value: T) -> Int { bytes.memory_size(value) else panic("it's plain") }
+
+// Each sample is two bytes, so one needle's alone would take 318.
+test "a measurement, with all that its lane holds, has no room for its samples" {
+  expect fixed_size(Measurement()) <= 128
+  expect fixed_size(Lane { plant: 0, second: 0, measurement: Measurement() }) <= 144
+  expect fixed_size(Probe()) <= 128
 }

@@ -127,3 +127,33 @@ pub fn Measurement.warmth(self) -> Warmth {
     peak: @finder.peak(),
   }
 }
+
+// Only the proof below uses this.
+fn Measurement.with_samples(self, from: Second, counts: [u16; 3]) -> Measurement {
+  require from + 2 < seconds_after
+
+  var next = self
+  next.add(from, counts[0], counts[0])
+  next.add(from + 1, counts[1], counts[1])
+  next.add(from + 2, counts[2], counts[2])
+  next
+}
+
+// Whether this second's sample and the next two all go into the same sums.
+spec fn Measurement.sums_together(self, from: Second) -> Bool {
+  @finder.window < window_count
+    and from + 2 < window_starts[@finder.window + 1]
+    and (from + 2 < 0 or (window_starts[0] <= from and from + 2 < ratio_from) or ratio_from <= from)
+}
+
+// A measurement keeps sums and not samples. Any three in a row that have the same total and the
+// same slope leave it exactly the same, so there's no getting them back.
+pub proof fn samples_are_forgotten(start: Measurement, from: Second, a: [u16; 3], b: [u16; 3]) {
+  require start.sums_together(from)
+  require every i in 0..3 { 0 < a[i] < 65_535 and 0 < b[i] < 65_535 }
+  require a[0] + a[1] + a[2] == b[0] + b[1] + b[2] and a[2] - a[0] == b[2] - b[0]
+
+  claim if start.with_samples(from, a) returns one and start.with_samples(from, b) returns other {
+    identical(one, other)
+  }
+}
