@@ -2,6 +2,7 @@
 import csv
 import ./logger { Row }
 import ./plants { Plant }
+import ./tally { Methods }
 
 pub const hourly_header =
   "hour,plant,variety,grams_per_hour,cm_per_hour,method,readings,zero_night,faults\n"
@@ -12,27 +13,71 @@ fn rounded(value: F64, places: u8) -> Text {
   if text.to_float() == 0.0 { text.trim_prefix("-") } else { text }
 }
 
-// An hour with no reading has empty cells, so that nobody takes it for an hour with no flow.
-pub fn hourly(rows: [Row], plants: [Plant]) -> Text {
-  var out = csv.Writer.for_programs(',', line_ending: :lf)
-  for row in rows {
-    plant = plants[row.plant]
-    out.write_cell(row.hour)
-    out.write_cell(plant.name)
-    out.write_cell(plant.variety)
-    if row.flow is some(flow) {
-      out.write_cell(rounded(plant.grams_per_hour(flow.cm_per_hour), 1))
-      out.write_cell(rounded(flow.cm_per_hour, 2))
-      out.write_cell(flow.methods.label)
-    } else {
-      for _ in 0..3 { out.write_cell("") }
-    }
+// The words that README.md gives, which are spelled out here so as to check the labels.
+spec fn names_methods(cell: [u8], methods: Methods) -> Bool {
+  match methods {
+    :ratio => cell == "ratio"
+    :peak => cell == "peak"
+    :both => cell == "ratio+peak"
+  }
+}
 
-    out.write_cell("{row.flow?.readings else 0}")
-    out.write_cell(if row.zero_night is some(date) { "{date}" } else { "" })
-    out.write_cell(row.faults.map(fault => fault.name).join(" "))
-    out.end_row()
+// Whether a line's cells are about this row's hour and plant, and name the methods of its flow. An
+// hour with no reading has empty cells, so that nobody takes it for an hour with no flow.
+spec fn shows(cells: [Text], row: Row, plants: [Plant]) -> Bool {
+  cells.size == 9
+    and cells[0] == row.hour
+    and row.plant < plants.size
+    and cells[1] == plants[row.plant].name
+    and if row.flow is some(flow) {
+      names_methods(cells[5], flow.methods)
+    } else {
+      cells[3] == "" and cells[4] == "" and cells[5] == ""
+    }
+}
+
+fn cells_of(row: Row, plants: [Plant]) -> [Text; 9] {
+  claim shows(result, row, plants)
+  claim if row.flow is some(flow) {
+    result[3] == rounded(plants[row.plant].grams_per_hour(flow.cm_per_hour), 1)
+      and result[4] == rounded(flow.cm_per_hour, 2)
   }
 
+  plant = plants[row.plant]
+  [
+    row.hour,
+    plant.name,
+    plant.variety,
+    row.flow.map(flow => rounded(plant.grams_per_hour(flow.cm_per_hour), 1)) else "",
+    row.flow.map(flow => rounded(flow.cm_per_hour, 2)) else "",
+    row.flow?.methods.label else "",
+    "{row.flow?.readings else 0}",
+    if row.zero_night is some(date) { "{date}" } else { "" },
+    row.faults.map(fault => fault.name).join(" "),
+  ]
+}
+
+pub fn hourly(rows: [Row], plants: [Plant]) -> Text {
+  // Whatever the plants are called, a CSV reader finds a line for each row, which names its method.
+  claim csv.rows(result, ',') returns lines
+    and lines.size == rows.size
+    and every at in 0..rows.size { shows(lines[at], rows[at], plants) }
+
+  var out = csv.Writer.for_programs(',', line_ending: :lf)
+  spec var written = List<List<Text>>()
+  for at, row in rows {
+    invariant written.size == at and every k in 0..at { shows(written[k], rows[k], plants) }
+    invariant csv.is_written_table(out.pending_text(), written, ',', false)
+    invariant not out.escapes_formulas() and out.separator_byte() == ','
+
+    cells = cells_of(row, plants)
+    spec before = out.pending_text()
+    out.write_row(cells)
+    spec written = written + [cells]
+    prove written[..at] + [cells] == written
+    proof csv.written_table_grows(out.pending_text(), before, written, at, out)
+  }
+
+  proof csv.written_table_reads_back(out.pending_text(), written, ',', false)
   out.take_text()
 }
