@@ -2,12 +2,14 @@
 // the clock first.
 import ./fault { Fault }
 import ./plants { Plant }
-import ./rig { Rig, millivolt_error, most_millifarads, most_millivolts }
+import ./rig { Rig, full_scale, millivolt_error, most_millifarads, most_millivolts }
 
-// E = CV²/2, in nanojoules, with the largest capacitor and voltage that this reading allows.
+// E = CV²/2, in nanojoules, with the largest capacitor and voltage that this reading allows. A
+// reading that's off the scale allows any voltage.
 pub spec fn is_within_cap(millivolts: Int, plant: Plant) -> Bool {
   highest = millivolts + millivolt_error
-  most_millifarads * highest * highest <= 2 * plant.cap_joules.units * 1_000_000
+  millivolts < full_scale
+    and most_millifarads * highest * highest <= 2 * plant.cap_joules.units * 1_000_000
 }
 
 // The highest voltage, in millivolts, at which no capacitor could exceed the plant's cap.
@@ -45,9 +47,18 @@ pub fn Heaters.pulse(edit self, plants: [Plant], at: Size) {
   claim if succeeds { Rig.fire(at) called }
   claim after Rig.convert(_) returned _ { Rig.bleed called }
 
+  // A charger that reached its voltage always gets its pulse.
+  claim Rig.fire called
+    or (last Rig.convert(channel) returned millivolts
+      and channel is :capacitor
+      and (millivolts - target_millivolts(plants[at])).abs() > millivolt_error)
+
   Rig.hold()
   charged = Int(Rig.convert(:capacitor))
-  if charged + millivolt_error > safe_millivolts(plants[at]) { give_up(:overcharged) }
+  if charged + millivolt_error > safe_millivolts(plants[at]) or charged == full_scale {
+    give_up(:overcharged)
+  }
+
   if charged < target_millivolts(plants[at]) / 2 { give_up(:undercharged) }
 
   if @last_pulses[at] is some(last) and Rig.now() - last < plants[at].cooling_time() {

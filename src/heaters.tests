@@ -39,6 +39,17 @@ test "a charger that overshoots or falls short fires nothing" {
   expect found == expected and heaters.last_pulses[0] is none
 }
 
+// It reads 65.5 V, which 1,000 J would allow, but it holds 108 V and 1,516 J.
+test "a capacitor that reads off the scale is overcharged, however high the cap" {
+  plants = [Plant { ..plant("a"), cap_joules: 1000 }]
+  var heaters = Heaters(1), simulation = bench(plants, [straight_stem(0.0)], charger_gain: 9.0)
+  with Rig = edit simulation {
+    start_charging(plants[0])
+    Rig.wait_until(1m)
+    expect heaters.pulse(plants, 0) fails :overcharged
+  }
+}
+
 test "what a broken heater left in the capacitor doesn't reach the next plant" {
   plants = [plant("sturdy"), Plant { ..plant("seedling"), cap_joules: 2 }]
   stems = [Stem { ..straight_stem(0.0), breaks: :heater }, straight_stem(0.0)]

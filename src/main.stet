@@ -12,6 +12,9 @@ import ./simulation { Simulation }
 import ./stems
 import ./weather
 
+// Nothing heats a stem but the logger, whose claims say when it may.
+claim never uses Rig.fire except [logger.run]
+
 // Logs the sap flow of simulated coffee plants, and prints it hour by hour as CSV.
 data Options {
   plants: cli.File,   // a CSV file with a row for each plant
@@ -53,6 +56,8 @@ fn report_error(exit_code: u8, message: Str) -> u8 {
 }
 
 fn main() -> u8 {
+  claim logger.run.calls.size <= 1  // A second log wouldn't know of the first one's pulses.
+
   options = cli.read<Options>("sapflow") catch e { return cli.report(e) }
   run(options) catch failure {
     return match failure {

@@ -40,12 +40,17 @@ pub Problem is Shown {
 }
 
 pub fn parse(text: Str) -> List<Plant> {
+  // One plant in two rows would be heated twice as often as it may be.
+  claim if succeeds { result.all_distinct(plant => plant.name) }
+
   plants = csv.decode<Plant>(text, ',', csv.RecordOptions { trim_cells: true })
   if plants.is_empty() { fail Problem.no_plants }
 
-  // One plant in two rows would be heated twice as often as it may be.
   var names = Set<Text>()
-  for plant in plants {
+  for at, plant in plants {
+    invariant plants[..at].all_distinct(seen => seen.name)
+    invariant every k in 0..at { names.has(plants[k].name) }
+
     if names.has(plant.name) { fail Problem.named_twice(plant.name) }
     names.add(plant.name)
   }

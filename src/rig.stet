@@ -10,7 +10,10 @@ pub const most_millifarads = 275
 pub const most_millivolts = 12_000
 pub const charging_time = 2s
 
-// A reading of the capacitor is never further off than this.
+// The converter reads this for anything at or above the top of its scale.
+pub const full_scale = 65_535
+
+// Below that, a reading of the capacitor is never further off than this.
 pub const millivolt_error = 5
 
 pub type Channel =
