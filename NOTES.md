@@ -26,7 +26,7 @@
 - A reading belongs to the hour in which it's finished, 100 seconds after its pulse. No measurement
   is started that the run would cut short.
 - A measurement with a fault is left out of its hour, and the plant is tried again after its rest.
-  A stem isn't heated if a needle's wire is already broken.
+  A stem isn't heated if a needle's wire is already broken when charging starts, 2 seconds before.
 - A pulse into a broken heater counts toward the cooling time.
 - A new zero takes effect at 05:00, and replaces the last one. A still night in which a probe
   finished no measurement changes nothing.

@@ -47,6 +47,20 @@ pub fn Heaters.pulse(edit self, plants: [Plant], at: Size) {
   claim if succeeds { Rig.fire(at) called }
   claim after Rig.convert(_) returned _ { Rig.bleed called }
 
+  // A heater passes only if the pulse took at least half the voltage, and is blamed only if it
+  // didn't.
+  claim if succeeds {
+    after Rig.fire(_) returned _ { Rig.convert called }
+      and last Rig.convert(channel) returned left
+      and channel is :capacitor
+      and any Rig.convert(_) returned charged { charged > 0 and 2 * left <= charged }
+  }
+
+  claim (fails :heater_wire) == (fails and Rig.fire called)
+  claim if fails :heater_wire {
+    last Rig.convert returned left and every Rig.convert(_) returned charged { 2 * left > charged }
+  }
+
   // A charger that reached its voltage always gets its pulse.
   claim Rig.fire called
     or (last Rig.convert(channel) returned millivolts

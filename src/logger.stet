@@ -5,8 +5,9 @@
 // pulse. The lanes start 4 seconds apart, which gives each the capacitor to itself.
 import time
 import ./fault { Fault }
-import ./heaters { Heaters, is_within_cap, start_charging }
-import ./measurement { Measurement, Second, seconds_after, seconds_before }
+import ./heaters { Heaters, is_within_cap }
+import ./lane { Lane }
+import ./measurement { seconds_after, seconds_before }
 import ./plants { Plant }
 import ./probe { Probe }
 import ./rig { Rig }
@@ -16,7 +17,6 @@ import ./weather { Day }
 const seconds_per_turn = 4
 const lane_count = (seconds_before + seconds_after) / seconds_per_turn
 const slot_time = 1s / lane_count
-const charging_starts = -rig.charging_time.seconds()
 
 // Before this, the last pulse's warmth would bend the baseline, however short the cooling time is.
 const least_rest = 10m
@@ -32,8 +32,6 @@ pub data Row {
 
 // An hour of the run, counted from its day's dawn.
 type Hour { day: Day, since_dawn: Int }
-
-type Lane { plant: Size, second: Second, measurement: Measurement }
 
 // A plant, and the second of the run from which it may be measured.
 type Waiting { ready: Int, plant: Size }
@@ -65,31 +63,7 @@ fn Logger.start_turn(edit self, plants: [Plant], now: Int) {
 
   rest = max(plants[plant].cooling_time(), least_rest)
   @queue.replace_first(Waiting { ready: now + seconds_before + rest.seconds(), plant }, is_sooner)
-  @lanes[now / seconds_per_turn % lane_count] = Lane {
-    plant,
-    second: -seconds_before,
-    measurement: Measurement(),
-  }
-}
-
-// Does the work of one slot, and returns whether the measurement is complete.
-fn Lane.step(edit self, edit heaters: Heaters, plants: [Plant]) -> Bool {
-  if @second == 0 {
-    heaters.pulse(plants, @plant)
-  } else {
-    upper = Rig.convert(:upper(@plant))
-    lower = Rig.convert(:lower(@plant))
-    @measurement.add(@second, upper, lower)
-  }
-
-  if @second == charging_starts {
-    @measurement.check_wires()  // There's no point in heating a stem that can't be read.
-    start_charging(plants[@plant])
-  }
-
-  if @second == seconds_after - 1 { return true }
-  @second += 1
-  false
+  @lanes[now / seconds_per_turn % lane_count] = Lane(plant)
 }
 
 fn Logger.serve(edit self, plants: [Plant], hour: Hour, now: Int, slot: Size) {
@@ -97,8 +71,7 @@ fn Logger.serve(edit self, plants: [Plant], hour: Hour, now: Int, slot: Size) {
   plant = lane.plant
   Rig.wait_until(now * 1s + slot * slot_time)
   {
-    if not lane.step(edit @heaters, plants) { return }
-    warmth = lane.measurement.warmth()
+    warmth = lane.step(edit @heaters, plants) else return
     @probes[plant].observe(warmth, hour.day, hour.since_dawn)
     @tallies[plant].add(@probes[plant].read(warmth))
   } catch fault {

@@ -4,6 +4,7 @@ import bytes
 import math { pi }
 import random
 import ./helpers { is_near, plant, straight_stem, sunny_days }
+import ./measurement { Measurement }
 import ./plants { Thousandths }
 import ./simulation { Simulation }
 import ./stems { Stem }
@@ -146,6 +147,6 @@ fn fixed_size<T: Plain>(value: T) -> Int { bytes.memory_size(value) else panic("
 // Each sample is two bytes, so one needle's alone would take 318.
 test "a measurement, with all that its lane holds, has no room for its samples" {
   expect fixed_size(Measurement()) <= 128
-  expect fixed_size(Lane { plant: 0, second: 0, measurement: Measurement() }) <= 144
+  expect fixed_size(Lane(0)) <= 144
   expect fixed_size(Probe()) <= 128
 }

@@ -103,6 +103,12 @@ pub fn Measurement.new() -> Measurement {
   Measurement { upper: Needle {}, lower: Needle {}, finder: PeakFinder {} }
 }
 
+// What a needle reads if it's shorted or cut.
+pub spec fn is_off_scale(count: u16) -> Bool { count is 0 | 65_535 }
+
+pub spec fn Measurement.has_bad_upper(self) -> Bool { @upper.is_off_scale }
+pub spec fn Measurement.has_bad_lower(self) -> Bool { @lower.is_off_scale }
+
 // Call this for each second but 0, in order.
 pub fn Measurement.add(edit self, second: Second, upper: u16, lower: u16) {
   claim never allocates
@@ -150,7 +156,7 @@ spec fn Measurement.sums_together(self, from: Second) -> Bool {
 // same slope leave it exactly the same, so there's no getting them back.
 pub proof fn samples_are_forgotten(start: Measurement, from: Second, a: [u16; 3], b: [u16; 3]) {
   require start.sums_together(from)
-  require every i in 0..3 { 0 < a[i] < 65_535 and 0 < b[i] < 65_535 }
+  require every i in 0..3 { not is_off_scale(a[i]) and not is_off_scale(b[i]) }
   require a[0] + a[1] + a[2] == b[0] + b[1] + b[2] and a[2] - a[0] == b[2] - b[0]
 
   claim if start.with_samples(from, a) returns one and start.with_samples(from, b) returns other {
