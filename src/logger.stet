@@ -3,15 +3,14 @@
 // Each second is cut into 40 slots of 25 ms, and a measurement has the same slot, its lane, in each
 // of its 160 seconds. That's time for two conversions, so its samples fall whole seconds from its
 // pulse. The lanes start 4 seconds apart, which gives each the capacitor to itself.
-import time
-import ./fault { Fault }
 import ./heaters { Heaters, is_within_cap }
 import ./lane { Lane }
+import ./logbook { Hour, Logbook, Row }
 import ./measurement { seconds_after, seconds_before }
 import ./plants { Plant }
 import ./probe { Probe }
 import ./rig { Rig }
-import ./tally { Flow, Tally }
+import ./tally { Tally }
 import ./weather { Day }
 
 const seconds_per_turn = 4
@@ -21,38 +20,19 @@ const slot_time = 1s / lane_count
 // Before this, the last pulse's warmth would bend the baseline, however short the cooling time is.
 const least_rest = 10m
 
-// One plant's hour.
-pub data Row {
-  hour: Text,
-  plant: Size,
-  flow: Flow?,
-  zero_night: time.Date?,  // The night whose zero the hour's readings used.
-  faults: List<Fault>,
-}
-
-// An hour of the run, counted from its day's dawn.
-type Hour { day: Day, since_dawn: Int }
-
 // A plant, and the second of the run from which it may be measured.
 type Waiting { ready: Int, plant: Size }
 
 fn is_sooner(a: Waiting, b: Waiting) -> Bool { (a.ready, a.plant) < (b.ready, b.plant) }
 
-type Logger {
-  heaters: Heaters,
-  queue: Heap<Waiting>,
-  lanes: [Lane?; lane_count],
-  probes: List<Probe>,
-  tallies: List<Tally>,
-}
+type Logger { heaters: Heaters, queue: Heap<Waiting>, lanes: [Lane?; lane_count], book: Logbook }
 
 fn Logger.new(count: Size) -> Logger {
   Logger {
     heaters: Heaters(count),
     queue: Heap.of(List.filled_by(count, plant => Waiting { ready: 0, plant }), is_sooner),
     lanes: [none; lane_count],
-    probes: List.filled(count, Probe()),
-    tallies: List.filled(count, Tally()),
+    book: Logbook(count),
   }
 }
 
@@ -67,28 +47,43 @@ fn Logger.start_turn(edit self, plants: [Plant], now: Int) {
 }
 
 fn Logger.serve(edit self, plants: [Plant], hour: Hour, now: Int, slot: Size) {
+  // All that reaches a flow or a zero is what a lane gave for that plant, with no fault.
+  claim before Logbook.record(_, plant, warmth) {
+    any Lane.step(lane) returned some(given) { lane.plant == plant and identical(given, warmth) }
+  }
+
+  // A fault is listed under its own plant, and ends the measurement. It changes no flow or zero.
+  claim every Lane.step(lane) failed fault {
+    @book.tallies[lane.plant].faults.has(fault)
+      and @lanes[slot] is none
+      and @book.tallies[lane.plant].has_readings_of((old @book).tallies[lane.plant])
+      and identical(@book.probes, old @book.probes)
+  }
+
+  // Whatever happens, other plants' results and measurements are left alone.
+  claim if (old @lanes)[slot] is some(lane) {
+    @book.differs_only_at(old @book, lane.plant)
+  } else {
+    identical(self, old self)
+  }
+
+  claim every other in 0..lane_count {
+    other == slot or identical(@lanes[other], (old @lanes)[other])
+  }
+
+  claim identical(@queue.items(), (old @queue).items())
+
   edit lane = @lanes[slot] else return
   plant = lane.plant
   Rig.wait_until(now * 1s + slot * slot_time)
   {
     warmth = lane.step(edit @heaters, plants) else return
-    @probes[plant].observe(warmth, hour.day, hour.since_dawn)
-    @tallies[plant].add(@probes[plant].read(warmth))
+    @book.record(plant, warmth, hour)
   } catch fault {
-    @tallies[plant].add_fault(fault)
+    @book.record_fault(plant, fault)
   }
 
   @lanes[slot] = none
-}
-
-fn Logger.end_hour(edit self, hour: Hour) -> List<Row> {
-  name = hour.day.hour_name(hour.since_dawn)
-  List.filled_by(@tallies.size, plant => {
-    tally = replace(edit @tallies[plant], Tally())
-    zero_night = @probes[plant].zero?.night.date
-    @probes[plant].end_hour(hour.day, hour.since_dawn)
-    Row { hour: name, plant, flow: tally.flow(), zero_night, faults: tally.faults }
-  })
 }
 
 // Logs from the first day's dawn to the end of the last one's night, and reports each hour as it
@@ -111,6 +106,9 @@ pub fn run<E>(plants: [Plant], days: [Day], report: fn([Row]) fails E) {
   }
 
   claim never uses Rig.fire except [Heaters.pulse]
+  claim never uses Logbook.record except [Logger.serve]
+  claim never uses Probe.observe except [Logbook.record]
+  claim never uses Tally.add except [Logbook.record]
 
   end = days.size * 86_400
   var logger = Logger(plants.size)
@@ -124,6 +122,6 @@ pub fn run<E>(plants: [Plant], days: [Day], report: fn([Row]) fails E) {
 
     for slot in 0..lane_count { logger.serve(plants, hour, now, slot) }
 
-    if now % 3600 == 3599 { report(logger.end_hour(hour)) }
+    if now % 3600 == 3599 { report(logger.book.end_hour(hour)) }
   }
 }

@@ -3,11 +3,13 @@
 import bytes
 import math { pi }
 import random
+import time
+import ./fault { Fault }
 import ./helpers { is_near, plant, straight_stem, sunny_days }
 import ./measurement { Measurement }
 import ./plants { Thousandths }
 import ./simulation { Simulation }
-import ./stems { Stem }
+import ./stems { Part, Stem }
 
 fn log(plants: [Plant], stems: [Stem], nights: [Str], charger_gain: F64 = 1.0) -> List<Row> {
   days = sunny_days(nights)
@@ -64,6 +66,47 @@ test "a broken probe gives its fault and no flow, and its neighbor carries on" {
   neighbor = rows_of(rows, cases.size)
   expect neighbor.all(row => row.faults.is_empty())
   expect is_near(neighbor.sum(row => row.speed()), sunny_day_cm(12.0), 2.0)
+}
+
+// Without noise, a plant's rows depend on nothing but its own stem and its turns at the rig.
+fn quiet_log(plants: [Plant], stems: [Stem]) -> List<Row> {
+  days = sunny_days(["yes,yes"])
+  var simulation = Simulation(plants, stems, days, 1), rows = List<Row>()
+  simulation.noise_millikelvins = 0.0
+  with Rig = edit simulation { run(plants, days, hour => rows.extend(hour)) }
+  rows
+}
+
+// There are 41 plants, so the last lane hands the capacitor back to the first, with the least time
+// to spare. A broken heater leaves a charge in it that's ten times the next plant's cap.
+test "breaking every other probe changes nothing at all for the rest" {
+  set_time_limit(120s)
+  part = each(Part.all)
+  plants = List.filled_by(41, at => {
+    Plant { ..plant("a"), cap_joules: if at % 2 == 0 { 1.9 } else { 20 }, cooling_minutes: 60 }
+  })
+
+  sound = List.filled_by(41, at => straight_stem(F64(at)))
+  damaged = List.filled_by(41, at => {
+    hours = F64(at - 1) * 0.55  // From the very start until late in the still night.
+    if at % 2 == 0 {
+      sound[at]
+    } else {
+      Stem { ..sound[at], breaks: part, breaks_after_hours: hours }
+    }
+  })
+
+  (expected, actual) = (quiet_log(plants, sound), quiet_log(plants, damaged))
+  for at, row in actual {
+    if row.plant % 2 == 0 { expect row == expected[at] }
+  }
+
+  for row in actual.last_items(41).filter(row => row.plant % 2 == 1) {
+    expect row.flow is none and row.faults.map(fault => fault.name) == ["{part}_wire"]
+
+    // Only those that lasted into the night have a zero.
+    expect (row.zero_night is none) == (row.plant <= 29)
+  }
 }
 
 test "a runaway charger costs the readings, and not the plant" {

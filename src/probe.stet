@@ -47,6 +47,8 @@ pub fn Probe.new() -> Probe { Probe {} }
 
 // Until its first still night, a probe is taken to be straight.
 pub fn Probe.read(self, warmth: Warmth) -> Reading {
+  claim if @is_too_crooked { fails }
+
   reading = velocity.read(warmth, @zero?.spacing else velocity.straight)
   if @is_too_crooked { fail Fault.too_crooked }
   reading
@@ -61,6 +63,11 @@ pub fn Probe.observe(edit self, warmth: Warmth, day: Day, hour: Int) {
     identical(self, old self)
   }
 
+  // One that's too faint to give a flow is only counted as heard.
+  claim if velocity.read(warmth, (old @zero)?.spacing else velocity.straight) fails {
+    identical(@tonight, NightSums { ..old @tonight, heard: @tonight.heard })
+  }
+
   if not day.has_still_night() or not first_still_hour <= hour <= last_still_hour { return }
   @tonight.heard += 1
   (some(peak), some(log_ratio)) = (warmth.peak, warmth.log_ratio()) else return
@@ -73,6 +80,9 @@ pub fn Probe.observe(edit self, warmth: Warmth, day: Day, hour: Int) {
 pub fn Probe.end_hour(edit self, day: Day, hour: Int) {
   claim if not is_humid_and_windless(day) { identical(self, old self) }
   claim identical(@zero, old @zero) or (@zero is some(zero) and zero.night == day)
+
+  // Faint measurements alone give no zero, and nor do needles that are far out of place.
+  claim identical(@zero, old @zero) or (old @tonight.usable != 0 and not @is_too_crooked)
 
   if not day.has_still_night() or hour != last_still_hour or @tonight.heard == 0 { return }
   found = replace(edit @tonight, NightSums {}).spacing()

@@ -1,6 +1,6 @@
 // Writes results as CSV.
 import csv
-import ./logger { Row }
+import ./logbook { Row }
 import ./plants { Plant }
 import ./tally { Methods }
 

@@ -9,7 +9,6 @@ import ./weather { Day }
 const farads = 0.26  // A little above its rating, as a real one may be.
 const charging_amps = 2.0
 const bleeding_seconds = 0.05
-const noise_millikelvins = 2.0
 
 type Switch = holding | charging(F64) | bleeding
 
@@ -37,6 +36,7 @@ pub type Simulation {
   time: Duration = 0s,
   capacitor: Capacitor = Capacitor {},
   pub charger_gain: F64 = 1.0,  // A faulty charger reaches this many times the voltage it's set to.
+  pub noise_millikelvins: F64 = 2.0,
 }
 
 pub fn Simulation.new(plants: [Plant], stems: [Stem], days: [Day], seed: Int) -> Simulation {
@@ -57,7 +57,7 @@ fn Simulation.needle(edit self, plant: Size, is_upper: Bool) -> u16 {
     celsius += pulse.rise(if is_upper { stem.upper_mm } else { -stem.lower_mm }, @time)
   }
 
-  digitize((celsius + 10.0) * 1000.0 + noise_millikelvins * @rng.normal())
+  digitize((celsius + 10.0) * 1000.0 + @noise_millikelvins * @rng.normal())
 }
 
 pub Simulation is Rig {

@@ -31,8 +31,13 @@ pub fn Tally.add(edit self, reading: Reading) {
   }
 }
 
+// Whether the two differ in nothing but their faults.
+pub spec fn Tally.has_readings_of(self, other: Tally) -> Bool {
+  identical(self, Tally { ..other, faults: @faults })
+}
+
 pub fn Tally.add_fault(edit self, fault: Fault) {
-  claim @faults.has(fault) and @by_ratio == old @by_ratio and @by_peak == old @by_peak
+  claim @faults.has(fault) and @has_readings_of(old self)
 
   @faults.push_unique(fault)
 }
