@@ -20,6 +20,8 @@
 ## Other rules
 - A stem rests for at least 10 minutes, however short its cooling time. Its next measurement then
   starts with a minute of baseline, so a cooling time of 15 minutes gives a pulse every 16.
+- If the rig falls so far behind that a stem wouldn't be cool for its next pulse, that measurement
+  is put off a minute at a time. The simulated rig is never late.
 - The rig fires at most 900 pulses an hour, and the plant that has been ready for longest goes
   first. With more plants than that, or a cooling time of an hour or more, some rows have no reading.
 - An hour with no reading has empty cells for its flow and method, and never a 0.

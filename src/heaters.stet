@@ -36,6 +36,11 @@ pub spec fn Heaters.remembers_every_pulse(self) -> Bool {
   }
 }
 
+pub fn Heaters.has_cooled(self, plants: [Plant], at: Size, time: Duration) -> Bool {
+  last = @last_pulses[at] else return true
+  time - last >= plants[at].cooling_time()
+}
+
 // Takes two conversions, and leaves the capacitor bleeding. A charge that stayed in it could be too
 // much for the next plant.
 pub fn Heaters.pulse(edit self, plants: [Plant], at: Size) {
@@ -75,9 +80,7 @@ pub fn Heaters.pulse(edit self, plants: [Plant], at: Size) {
 
   if charged < target_millivolts(plants[at]) / 2 { give_up(:undercharged) }
 
-  if @last_pulses[at] is some(last) and Rig.now() - last < plants[at].cooling_time() {
-    panic("the schedule asked to heat a stem that hasn't cooled")
-  }
+  if not @has_cooled(plants, at, Rig.now()) { stop_early_pulse() }
 
   // This counts as a pulse even if the heater turns out to be broken, since some heat may get in.
   ended = Rig.fire(at)
@@ -85,6 +88,10 @@ pub fn Heaters.pulse(edit self, plants: [Plant], at: Size) {
 
   if Rig.convert(:capacitor) > charged / 2 { give_up(:heater_wire) }
   Rig.bleed()
+}
+
+fn stop_early_pulse() -> never {
+  panic("the schedule asked to heat a stem that hasn't cooled")
 }
 
 fn give_up(fault: Fault) {

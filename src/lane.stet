@@ -11,21 +11,22 @@ const charging_starts = -rig.charging_time.seconds()
 
 pub type Lane {
   pub readonly plant: Size,
+  pub readonly pulse_due: Int,  // In seconds of the run.
   pub readonly second: Second,  // The next one to be done.
   measurement: Measurement,
 }
 
-pub fn Lane.new(plant: Size) -> Lane {
-  claim result.plant == plant and result.second == -seconds_before
+pub fn Lane.new(plant: Size, pulse_due: Int) -> Lane {
+  claim result.plant == plant and result.pulse_due == pulse_due and result.second == -seconds_before
   claim not result.measurement.has_bad_upper() and not result.measurement.has_bad_lower()
 
-  Lane { plant, second: -seconds_before, measurement: Measurement() }
+  Lane { plant, pulse_due, second: -seconds_before, measurement: Measurement() }
 }
 
 // Does the work of one slot, and returns the warmth once the measurement is complete.
 pub fn Lane.step(edit self, edit heaters: Heaters, plants: [Plant]) -> Warmth? {
   // It touches no other plant, and doesn't mix up the needles.
-  claim @plant == old @plant
+  claim @plant == old @plant and @pulse_due == old @pulse_due
   claim before Rig.fire(at) { at == old @plant and old @second == 0 }
   claim before Measurement.add(_, second, upper, lower) {
     second == old @second

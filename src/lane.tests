@@ -5,7 +5,7 @@ import ./stems { Part, Stem }
 // Takes a measurement whose pulse is a minute into the run.
 fn measure(edit heaters: Heaters, stem: Stem) -> Warmth {
   plants = [plant("a")]
-  var lane = Lane(0)
+  var lane = Lane(0, pulse_due: 60)
   with Rig = Simulation(plants, [stem], sunny_days(["no,no"]), 1) {
     loop {
       Rig.wait_until(1m + lane.second * 1s)

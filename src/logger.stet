@@ -14,7 +14,8 @@ import ./tally { Tally }
 import ./weather { Day }
 
 const seconds_per_turn = 4
-const lane_count = (seconds_before + seconds_after) / seconds_per_turn
+const lane_seconds = seconds_before + seconds_after
+const lane_count = lane_seconds / seconds_per_turn
 const slot_time = 1s / lane_count
 
 // Before this, the last pulse's warmth would bend the baseline, however short the cooling time is.
@@ -25,9 +26,31 @@ type Waiting { ready: Int, plant: Size }
 
 fn is_sooner(a: Waiting, b: Waiting) -> Bool { (a.ready, a.plant) < (b.ready, b.plant) }
 
+// Puts the first plant back in the queue, to be ready at another time.
+fn requeue_first(edit queue: Heap<Waiting>, ready: Int) {
+  proved require queue.items().all_distinct(waiting => waiting.plant)
+  claim queue.items().all_distinct(waiting => waiting.plant)
+  claim every waiting in queue.items() {
+    if waiting.plant == (old queue).items()[0].plant {
+      waiting.ready == ready
+    } else {
+      (old queue).items().has(waiting)
+    }
+  }
+
+  first = queue.peek() else panic("the caller has just seen it")
+  moved = Waiting { ready, plant: first.plant }
+  spec before = queue.items()
+  queue.replace_first(moved, is_sooner)
+  proof distinct_with(before, 0, moved, waiting => waiting.plant)
+  proof permutation_distinct(queue.items(), before.with_item_at(0, moved), waiting => waiting.plant)
+}
+
 type Logger { heaters: Heaters, queue: Heap<Waiting>, lanes: [Lane?; lane_count], book: Logbook }
 
 fn Logger.new(count: Size) -> Logger {
+  claim result.queue.items().all_distinct(waiting => waiting.plant)
+
   Logger {
     heaters: Heaters(count),
     queue: Heap.of(List.filled_by(count, plant => Waiting { ready: 0, plant }), is_sooner),
@@ -36,17 +59,67 @@ fn Logger.new(count: Size) -> Logger {
   }
 }
 
+// What's true of the lanes in this second of the run, once the first `served` have had their slots.
+spec fn Logger.is_on_schedule(self, plants: [Plant], now: Int, served: Int) -> Bool {
+  @queue.items().all_distinct(waiting => waiting.plant) and every slot in 0..lane_count {
+    if @lanes[slot] is some(lane) {
+      // It started in its own turn, and has kept step with the run.
+      (lane.pulse_due - seconds_before) % lane_seconds == slot * seconds_per_turn
+        and lane.pulse_due + lane.second == now + Int(slot < served)
+        and (slot >= served or lane.second > -seconds_before)
+        // Its stem will be cool when its pulse is due.
+        and lane.plant < plants.size
+        and lane.plant < @heaters.last_pulses.size
+        and (lane.second > 0 or @heaters.has_cooled(plants, lane.plant, lane.pulse_due * 1s))
+        // No other lane has its plant, or can get it before this one is done.
+        and every other in 0..lane_count { other == slot or @lanes[other]?.plant != lane.plant }
+        and every waiting in @queue.items() {
+          waiting.plant != lane.plant or waiting.ready >= lane.pulse_due + seconds_after
+        }
+    }
+  }
+}
+
+// Every lane that's in use has had its first slot.
+spec fn Logger.is_between_turns(self) -> Bool {
+  every slot in 0..lane_count { @lanes[slot]?.second != -seconds_before }
+}
+
+// Whether the rig's clock has just read earlier than the time that the logger had waited until.
+spec fn has_woken_early() -> Bool {
+  last Rig.wait_until(due) returned _ and last Rig.now returned time_now and time_now < due
+}
+
 // Gives the lane that has just come free to the plant that has been ready for longest.
 fn Logger.start_turn(edit self, plants: [Plant], now: Int) {
+  proved require @is_on_schedule(plants, now, served: 0) and @is_between_turns()
+  proved require now >= 0 and now % seconds_per_turn == 0
+  claim @is_on_schedule(plants, now, served: 0)
+
+  // No measurement is lost by giving its lane away.
+  claim every slot in 0..lane_count {
+    (old @lanes)[slot] is none or identical(@lanes[slot], (old @lanes)[slot])
+  }
+
   Waiting { ready, plant } = @queue.peek() else return
   if ready > now { return }
 
-  rest = max(plants[plant].cooling_time(), least_rest)
-  @queue.replace_first(Waiting { ready: now + seconds_before + rest.seconds(), plant }, is_sooner)
-  @lanes[now / seconds_per_turn % lane_count] = Lane(plant)
+  // The queue goes by when the last pulse was due. If it came late, the plant has to wait longer.
+  pulse_due = now + seconds_before
+  if not @heaters.has_cooled(plants, plant, pulse_due * 1s) {
+    requeue_first(edit @queue, pulse_due)
+    return
+  }
+
+  requeue_first(edit @queue, pulse_due + max(plants[plant].cooling_time(), least_rest).seconds())
+  @lanes[now / seconds_per_turn % lane_count] = Lane(plant, pulse_due)
 }
 
 fn Logger.serve(edit self, plants: [Plant], hour: Hour, now: Int, slot: Size) {
+  proved require @is_on_schedule(plants, now, served: slot)
+  claim @is_on_schedule(plants, now, served: slot + 1)
+  claim before heaters.stop_early_pulse() { has_woken_early() }
+
   // All that reaches a flow or a zero is what a lane gave for that plant, with no fault.
   claim before Logbook.record(_, plant, warmth) {
     any Lane.step(lane) returned some(given) { lane.plant == plant and identical(given, warmth) }
@@ -98,6 +171,9 @@ pub fn run<E>(plants: [Plant], days: [Day], report: fn([Row]) fails E) {
     }
   }
 
+  // The schedule never asks for a pulse too soon, however late the rig runs, unless it wakes early.
+  claim before heaters.stop_early_pulse() { has_woken_early() }
+
   // No pulse exceeds its energy cap, by the reading of the capacitor that was just taken.
   claim before Rig.fire(at) {
     last Rig.convert(channel) returned millivolts
@@ -114,13 +190,17 @@ pub fn run<E>(plants: [Plant], days: [Day], report: fn([Row]) fails E) {
   var logger = Logger(plants.size)
   for now in 0..end {
     invariant logger.heaters.remembers_every_pulse()
+    invariant logger.is_on_schedule(plants, now, served: 0) and logger.is_between_turns()
 
     hour = Hour { day: days[now / 86_400], since_dawn: now / 3600 % 24 }
-    if now % seconds_per_turn == 0 and now + seconds_before + seconds_after <= end {
-      logger.start_turn(plants, now)
-    }
+    if now % seconds_per_turn == 0 and now + lane_seconds <= end { logger.start_turn(plants, now) }
 
-    for slot in 0..lane_count { logger.serve(plants, hour, now, slot) }
+    for slot in 0..lane_count {
+      invariant logger.heaters.remembers_every_pulse()
+      invariant logger.is_on_schedule(plants, now, served: slot)
+
+      logger.serve(plants, hour, now, slot)
+    }
 
     if now % 3600 == 3599 { report(logger.book.end_hour(hour)) }
   }

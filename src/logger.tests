@@ -190,6 +190,29 @@ fn fixed_size<T: Plain>(value: T) -> Int { bytes.memory_size(value) else panic("
 // Each sample is two bytes, so one needle's alone would take 318.
 test "a measurement, with all that its lane holds, has no room for its samples" {
   expect fixed_size(Measurement()) <= 128
-  expect fixed_size(Lane(0)) <= 144
+  expect fixed_size(Lane(0, pulse_due: 60)) <= 160
   expect fixed_size(Probe()) <= 128
+}
+
+// A rig that's held up once, just before its first pulse, and then hurries to catch up.
+type Stalling { delay: Duration }
+
+Stalling is Rig {
+  forward now, convert, charge, bleed, hold, fire
+
+  fn wait_until(self, time: Duration) {
+    Rig.wait_until(max(if time == 1m { time + @delay } else { time }, Rig.now()))
+  }
+}
+
+test "a pulse that comes late puts off the next one, and the log goes on" {
+  delay = each(59s, 61s, 10m, 40m)
+  (plants, days) = ([plant("a")], sunny_days(["no,no"]))
+  var rows = List<Row>()
+  with Rig = Simulation(plants, [straight_stem(20.0)], days, 1) {
+    with Rig = Stalling { delay } { run(plants, days, hour => rows.extend(hour)) }
+  }
+
+  expect rows.size == 24
+  expect rows[1..].all(row => row.flow?.readings is some(3 | 4) and row.faults.is_empty())
 }
