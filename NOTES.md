@@ -30,8 +30,9 @@
 - A measurement with a fault is left out of its hour, and the plant is tried again after its rest.
   A stem isn't heated if a needle's wire is already broken when charging starts, 2 seconds before.
 - A pulse into a broken heater counts toward the cooling time.
-- A new zero takes effect at 05:00, and replaces the last one. A still night in which a probe
-  finished no measurement changes nothing.
+- A measurement counts toward a zero only if its pulse is at 22:00 or later, and it's finished
+  before 05:00. A still night in which a probe has no such measurement changes nothing.
+- A new zero takes effect at 05:00, and replaces the last one.
 - A probe that's `too_crooked` keeps its old zero, and gives no flow until a later still night
   finds its needles.
 - If only one method has an answer, it's used, even on the other side of 40 cm/h. The peak is never

@@ -1,7 +1,7 @@
 // What's known about each plant: its probe's zero, and this hour's readings and faults.
 import time
 import ./fault { Fault }
-import ./probe { Probe }
+import ./probe { Probe, Taken }
 import ./tally { Flow, Tally }
 import ./velocity { Reading, Warmth }
 import ./weather { Day }
@@ -14,9 +14,6 @@ pub data Row {
   zero_night: time.Date?,  // The night whose zero the hour's readings used.
   faults: List<Fault>,
 }
-
-// An hour of the run, counted from its day's dawn.
-pub data Hour { day: Day, since_dawn: Int }
 
 pub type Logbook { pub readonly probes: List<Probe>, pub readonly tallies: List<Tally> }
   claim @probes.size == @tallies.size
@@ -33,12 +30,16 @@ pub spec fn Logbook.differs_only_at(self, before: Logbook, plant: Size) -> Bool 
   }
 }
 
+pub spec fn Logbook.holds_only_tonight(self, day: Day, hour: Int) -> Bool {
+  every probe in @probes { probe.holds_only_tonight(day, hour) }
+}
+
 // Adds a finished measurement to its plant's hour, unless it's too faint or the probe too crooked.
-pub fn Logbook.record(edit self, plant: Size, warmth: Warmth, hour: Hour) -> ignorable Reading {
+pub fn Logbook.record(edit self, plant: Size, warmth: Warmth, taken: Taken) -> ignorable Reading {
   claim @differs_only_at(old self, plant)
   claim if fails { identical(@tallies, old @tallies) }
 
-  @probes[plant].observe(warmth, hour.day, hour.since_dawn)
+  @probes[plant].observe(warmth, taken)
   reading = @probes[plant].read(warmth)
   @tallies[plant].add(reading)
   reading
@@ -51,12 +52,25 @@ pub fn Logbook.record_fault(edit self, plant: Size, fault: Fault) {
   @tallies[plant].add_fault(fault)
 }
 
-pub fn Logbook.end_hour(edit self, hour: Hour) -> List<Row> {
-  name = hour.day.hour_name(hour.since_dawn)
-  List.filled_by(@tallies.size, plant => {
+// Gives each plant's row for this hour, counted from the day's dawn.
+pub fn Logbook.end_hour(edit self, day: Day, hour: Int) -> List<Row> {
+  claim if (old self).holds_only_tonight(day, hour) { @holds_only_tonight(day, hour + 1) }
+
+  name = day.hour_name(hour)
+  var rows = List<Row>()
+  rows.reserve(@tallies.size)
+  for plant in 0..@tallies.size {
+    invariant @probes.size == old @probes.size and @tallies.size == old @tallies.size
+    invariant every later in plant..@probes.size { identical(@probes[later], (old @probes)[later]) }
+    invariant if (old self).holds_only_tonight(day, hour) {
+      every done in 0..plant { @probes[done].holds_only_tonight(day, hour + 1) }
+    }
+
     tally = replace(edit @tallies[plant], Tally())
     zero_night = @probes[plant].zero?.night.date
-    @probes[plant].end_hour(hour.day, hour.since_dawn)
-    Row { hour: name, plant, flow: tally.flow(), zero_night, faults: tally.faults }
-  })
+    @probes[plant].end_hour(day, hour)
+    rows.push(Row { hour: name, plant, flow: tally.flow(), zero_night, faults: tally.faults })
+  }
+
+  rows
 }

@@ -5,10 +5,10 @@
 // pulse. The lanes start 4 seconds apart, which gives each the capacitor to itself.
 import ./heaters { Heaters, is_within_cap }
 import ./lane { Lane }
-import ./logbook { Hour, Logbook, Row }
+import ./logbook { Logbook, Row }
 import ./measurement { seconds_after, seconds_before }
 import ./plants { Plant }
-import ./probe { Probe }
+import ./probe { Probe, Taken }
 import ./rig { Rig }
 import ./tally { Tally }
 import ./weather { Day }
@@ -115,10 +115,15 @@ fn Logger.start_turn(edit self, plants: [Plant], now: Int) {
   @lanes[now / seconds_per_turn % lane_count] = Lane(plant, pulse_due)
 }
 
-fn Logger.serve(edit self, plants: [Plant], hour: Hour, now: Int, slot: Size) {
+fn Logger.serve(edit self, plants: [Plant], day: Day, now: Int, slot: Size) {
   proved require @is_on_schedule(plants, now, served: slot)
   claim @is_on_schedule(plants, now, served: slot + 1)
   claim before heaters.stop_early_pulse() { has_woken_early() }
+
+  // What it notes toward a zero is tonight's.
+  claim if now >= 0 and (old @book).holds_only_tonight(day, now / 3600 % 24) {
+    @book.holds_only_tonight(day, now / 3600 % 24)
+  }
 
   // All that reaches a flow or a zero is what a lane gave for that plant, with no fault.
   claim before Logbook.record(_, plant, warmth) {
@@ -151,7 +156,8 @@ fn Logger.serve(edit self, plants: [Plant], hour: Hour, now: Int, slot: Size) {
   Rig.wait_until(now * 1s + slot * slot_time)
   {
     warmth = lane.step(edit @heaters, plants) else return
-    @book.record(plant, warmth, hour)
+    dawn = now - now % 86_400
+    @book.record(plant, warmth, Taken { day, pulsed: lane.pulse_due - dawn, finished: now - dawn })
   } catch fault {
     @book.record_fault(plant, fault)
   }
@@ -159,9 +165,48 @@ fn Logger.serve(edit self, plants: [Plant], hour: Hour, now: Int, slot: Size) {
   @lanes[slot] = none
 }
 
+// Logs this hour of the run, and gives each plant's row for it.
+fn Logger.log_hour(edit self, plants: [Plant], days: [Day], hour: Size) -> List<Row> {
+  proved require @is_on_schedule(plants, hour * 3600, served: 0) and @is_between_turns()
+  claim @is_on_schedule(plants, (hour + 1) * 3600, served: 0) and @is_between_turns()
+
+  // Each night's zero is made from that night's measurements, and none that's left from another.
+  proved require hour / 24 < days.size and @book.holds_only_tonight(days[hour / 24], hour % 24)
+  claim @book.holds_only_tonight(days[hour / 24], hour % 24 + 1)
+
+  day = days[hour / 24]
+  end = days.size * 86_400
+  for now in hour * 3600..(hour + 1) * 3600 {
+    invariant @is_on_schedule(plants, now, served: 0) and @is_between_turns()
+    invariant @book.holds_only_tonight(day, hour % 24)
+
+    if now % seconds_per_turn == 0 and now + lane_seconds <= end { @start_turn(plants, now) }
+
+    for slot in 0..lane_count {
+      invariant @is_on_schedule(plants, now, served: slot)
+      invariant @book.holds_only_tonight(day, hour % 24)
+
+      @serve(plants, day, now, slot)
+    }
+  }
+
+  @book.end_hour(day, hour % 24)
+}
+
 // Logs from the first day's dawn to the end of the last one's night, and reports each hour as it
 // ends. A measurement belongs to the hour in which it's finished.
 pub fn run<E>(plants: [Plant], days: [Day], report: fn([Row]) fails E) {
+  // The calendar has no more, and a Duration holds three times that.
+  require days.size <= 4_000_000
+
+  // No pulse exceeds its energy cap, by the reading of the capacitor that was just taken. This
+  // comes first because the prover gets lost in the next claim if it has already met that.
+  claim before Rig.fire(at) {
+    last Rig.convert(channel) returned millivolts
+      and channel is :capacitor
+      and is_within_cap(millivolts, plants[at])
+  }
+
   // A stem is never heated again before its cooling time has passed, by the rig's own clock.
   claim before Rig.fire(at) {
     every Rig.fire(earlier) returned ended {
@@ -174,11 +219,18 @@ pub fn run<E>(plants: [Plant], days: [Day], report: fn([Row]) fails E) {
   // The schedule never asks for a pulse too soon, however late the rig runs, unless it wakes early.
   claim before heaters.stop_early_pulse() { has_woken_early() }
 
-  // No pulse exceeds its energy cap, by the reading of the capacitor that was just taken.
-  claim before Rig.fire(at) {
-    last Rig.convert(channel) returned millivolts
-      and channel is :capacitor
-      and is_within_cap(millivolts, plants[at])
+  // Each pulse and each sample is taken on waiting for its own second of the run.
+  claim before Lane.step(lane) {
+    last Rig.wait_until(due) returned _ and due.seconds() == lane.pulse_due + lane.second
+  }
+
+  // A probe is told the day on which its measurement was really taken, and the right times.
+  claim before Probe.observe(_, _, taken) {
+    last Rig.wait_until(due) returned _
+      and 0 <= due.seconds() / 86_400 < days.size
+      and taken.day == days[due.seconds() / 86_400]
+      and taken.finished == due.seconds() % 86_400
+      and taken.pulsed == taken.finished - 99
   }
 
   claim never uses Rig.fire except [Heaters.pulse]
@@ -186,22 +238,12 @@ pub fn run<E>(plants: [Plant], days: [Day], report: fn([Row]) fails E) {
   claim never uses Probe.observe except [Logbook.record]
   claim never uses Tally.add except [Logbook.record]
 
-  end = days.size * 86_400
   var logger = Logger(plants.size)
-  for now in 0..end {
+  for hour in 0..days.size * 24 {
     invariant logger.heaters.remembers_every_pulse()
-    invariant logger.is_on_schedule(plants, now, served: 0) and logger.is_between_turns()
+    invariant logger.is_on_schedule(plants, hour * 3600, served: 0) and logger.is_between_turns()
+    invariant hour / 24 >= days.size or logger.book.holds_only_tonight(days[hour / 24], hour % 24)
 
-    hour = Hour { day: days[now / 86_400], since_dawn: now / 3600 % 24 }
-    if now % seconds_per_turn == 0 and now + lane_seconds <= end { logger.start_turn(plants, now) }
-
-    for slot in 0..lane_count {
-      invariant logger.heaters.remembers_every_pulse()
-      invariant logger.is_on_schedule(plants, now, served: slot)
-
-      logger.serve(plants, hour, now, slot)
-    }
-
-    if now % 3600 == 3599 { report(logger.book.end_hour(hour)) }
+    report(logger.log_hour(plants, days, hour))
   }
 }

@@ -216,3 +216,15 @@ test "a pulse that comes late puts off the next one, and the log goes on" {
   expect rows.size == 24
   expect rows[1..].all(row => row.flow?.readings is some(3 | 4) and row.faults.is_empty())
 }
+
+// The marks say nothing of the evening, when the sap may still be moving. These plants are measured
+// at dawn and then once more, 4 seconds apart. The first is pulsed at 21:58, and the last at 22:00.
+test "a pulse before 22:00 gives no zero, even if its measurement ends after that" {
+  days = sunny_days(["yes,yes"])
+  plants = List.filled(31, Plant { ..plant("a"), cooling_minutes: 956 })
+  rows = log(plants, List.filled(31, straight_stem(20.0)), ["yes,yes"])
+  expect rows[16 * 31..17 * 31].count(row => row.flow is not none) == 25
+  for row in rows.last_items(31) {
+    expect row.zero_night == if row.plant == 30 { some(days[0].date) } else { none }
+  }
+}

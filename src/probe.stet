@@ -16,6 +16,9 @@ const most_crooked_mm = 2.0
 
 pub data Zero { spacing: Spacing, night: Day }
 
+// When a measurement's pulse was fired and its last sample taken, in seconds from the day's dawn.
+pub data Taken { day: Day, pulsed: Int, finished: Int }
+
 // Tonight's running sums. `heard` also counts the pulses that were too faint or had no peak.
 type NightSums { heard: Int = 0, usable: Int = 0, peak_seconds: F64 = 0.0, log_ratios: F64 = 0.0 }
 
@@ -36,6 +39,13 @@ spec fn is_humid_and_windless(day: Day) -> Bool {
   day.night_humid is :yes and day.night_windless is :yes
 }
 
+// Dawn is at 06:00, and the marks cover 22:00 to 05:00.
+spec fn Taken.is_in_still_night(self) -> Bool {
+  is_humid_and_windless(@day)
+    and 6 * 3600 + @pulsed >= 22 * 3600
+    and 6 * 3600 + @finished < 29 * 3600
+}
+
 pub type Probe {
   pub readonly zero: Zero? = none,
   is_too_crooked: Bool = false,
@@ -44,6 +54,13 @@ pub type Probe {
   claim if @zero is some(zero) { is_humid_and_windless(zero.night) }
 
 pub fn Probe.new() -> Probe { Probe {} }
+
+// Whether all that it has noted toward a new zero can be from this day's night, at this hour from
+// dawn. At any other time, it has to have noted nothing.
+pub spec fn Probe.holds_only_tonight(self, day: Day, hour: Int) -> Bool {
+  identical(@tonight, NightSums {})
+    or (@tonight.heard > 0 and is_humid_and_windless(day) and 22 <= 6 + hour < 24 + 5)
+}
 
 // Until its first still night, a probe is taken to be straight.
 pub fn Probe.read(self, warmth: Warmth) -> Reading {
@@ -54,12 +71,14 @@ pub fn Probe.read(self, warmth: Warmth) -> Reading {
   reading
 }
 
-// Notes a measurement that ended in this hour of the day, counted from dawn.
-pub fn Probe.observe(edit self, warmth: Warmth, day: Day, hour: Int) {
+// Notes a measurement, if all of it from the pulse on was in a still night.
+pub fn Probe.observe(edit self, warmth: Warmth, taken: Taken) {
   claim identical(@zero, old @zero)
 
   // What's measured by day, or on any other night, leaves no trace.
-  claim if not (is_humid_and_windless(day) and 22 <= 6 + hour < 24 + 5) {
+  claim if taken.is_in_still_night() {
+    @tonight.heard == old @tonight.heard + 1
+  } else {
     identical(self, old self)
   }
 
@@ -68,7 +87,8 @@ pub fn Probe.observe(edit self, warmth: Warmth, day: Day, hour: Int) {
     identical(@tonight, NightSums { ..old @tonight, heard: @tonight.heard })
   }
 
-  if not day.has_still_night() or not first_still_hour <= hour <= last_still_hour { return }
+  if not taken.day.has_still_night() { return }
+  if taken.pulsed / 3600 < first_still_hour or taken.finished / 3600 > last_still_hour { return }
   @tonight.heard += 1
   (some(peak), some(log_ratio)) = (warmth.peak, warmth.log_ratio()) else return
   @tonight.usable += 1
@@ -80,6 +100,9 @@ pub fn Probe.observe(edit self, warmth: Warmth, day: Day, hour: Int) {
 pub fn Probe.end_hour(edit self, day: Day, hour: Int) {
   claim if not is_humid_and_windless(day) { identical(self, old self) }
   claim identical(@zero, old @zero) or (@zero is some(zero) and zero.night == day)
+
+  // Nothing is carried over to the next night.
+  claim if (old self).holds_only_tonight(day, hour) { @holds_only_tonight(day, hour + 1) }
 
   // Faint measurements alone give no zero, and nor do needles that are far out of place.
   claim identical(@zero, old @zero) or (old @tonight.usable != 0 and not @is_too_crooked)

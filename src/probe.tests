@@ -9,9 +9,13 @@ fn still_warmth(upper: F64, lower: F64) -> Warmth {
   }
 }
 
+fn half_past(day: Day, hour: Int) -> Taken {
+  Taken { day, pulsed: hour * 3600 + 1800, finished: hour * 3600 + 1899 }
+}
+
 fn Probe.pass_day(edit self, day: Day, warmth: Warmth) {
   for hour in 0..24 {
-    @observe(warmth, day, hour)
+    @observe(warmth, half_past(day, hour))
     @end_hour(day, hour)
   }
 }
@@ -41,13 +45,25 @@ test "only the hours from 22:00 to 05:00 count" {
   var probe = Probe()
   for at, day in days {
     for hour in 0..24 {
-      if at == 0 and hour == measured { probe.observe(still_warmth(6.8, 5.5), day, hour) }
+      if at == 0 and hour == measured {
+        probe.observe(still_warmth(6.8, 5.5), half_past(day, hour))
+      }
+
       probe.end_hour(day, hour)
     }
   }
 
   clock = (6 + measured) % 24
   expect probe.is_at(6.8, 5.5) == (clock >= 22 or clock < 5)
+}
+
+test "a measurement that runs over either end of the night doesn't count" {
+  day = sunny_days(["yes,yes"])[0]
+  (pulsed, counts) = each((57_599, false), (57_600, true), (82_700, true), (82_701, false))
+  var probe = Probe()
+  probe.observe(still_warmth(6.8, 5.5), Taken { day, pulsed, finished: pulsed + 99 })
+  probe.end_hour(day, 22)
+  expect probe.is_at(6.8, 5.5) == counts
 }
 
 test "a probe that's too crooked keeps its zero, and gives no flow until a better night" {
