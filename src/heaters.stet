@@ -36,6 +36,13 @@ pub spec fn Heaters.remembers_every_pulse(self) -> Bool {
   }
 }
 
+// No plant's recorded time has been dropped or put back.
+pub spec fn Heaters.has_kept(self, before: Heaters) -> Bool {
+  @last_pulses.size == before.last_pulses.size and every at, recorded in before.last_pulses {
+    if recorded is some(earlier) { @last_pulses[at] is some(last) and earlier <= last }
+  }
+}
+
 pub fn Heaters.has_cooled(self, plants: [Plant], at: Size, time: Duration) -> Bool {
   last = @last_pulses[at] else return true
   time - last >= plants[at].cooling_time()

@@ -3,7 +3,7 @@ import time
 import ./fault { Fault }
 import ./probe { Probe, Taken }
 import ./tally { Flow, Tally }
-import ./velocity { Reading, Warmth }
+import ./velocity { Method, Reading, Warmth }
 import ./weather { Day }
 
 // One plant's hour.
@@ -13,6 +13,10 @@ pub data Row {
   flow: Flow?,
   zero_night: time.Date?,  // The night whose zero the hour's readings used.
   faults: List<Fault>,
+}
+
+pub spec fn Row.names(self, method: Method) -> Bool {
+  @flow is some(flow) and flow.methods.has(method)
 }
 
 pub type Logbook { pub readonly probes: List<Probe>, pub readonly tallies: List<Tally> }
@@ -30,6 +34,10 @@ pub spec fn Logbook.differs_only_at(self, before: Logbook, plant: Size) -> Bool 
   }
 }
 
+pub spec fn Logbook.is_blank(self) -> Bool {
+  every tally in @tallies { identical(tally, Tally()) }
+}
+
 pub spec fn Logbook.holds_only_tonight(self, day: Day, hour: Int) -> Bool {
   every probe in @probes { probe.holds_only_tonight(day, hour) }
 }
@@ -38,6 +46,13 @@ pub spec fn Logbook.holds_only_tonight(self, day: Day, hour: Int) -> Bool {
 pub fn Logbook.record(edit self, plant: Size, warmth: Warmth, taken: Taken) -> ignorable Reading {
   claim @differs_only_at(old self, plant)
   claim if fails { identical(@tallies, old @tallies) }
+
+  // The reading is the one that this plant's own probe gives.
+  claim if (old @probes)[plant].read(warmth) returns reading {
+    succeeds and identical(result, reading)
+  }
+
+  claim if (old @probes)[plant].read(warmth) fails { fails }
 
   @probes[plant].observe(warmth, taken)
   reading = @probes[plant].read(warmth)
@@ -52,9 +67,21 @@ pub fn Logbook.record_fault(edit self, plant: Size, fault: Fault) {
   @tallies[plant].add_fault(fault)
 }
 
+spec fn Row.is_from(self, book: Logbook, plant: Int) -> Bool {
+  0 <= plant < book.tallies.size
+    and @plant == plant
+    and identical(@flow, book.tallies[plant].flow())
+    and @faults == book.tallies[plant].faults
+    and @zero_night == book.probes[plant].zero?.night.date
+}
+
 // Gives each plant's row for this hour, counted from the day's dawn.
 pub fn Logbook.end_hour(edit self, day: Day, hour: Int) -> List<Row> {
   claim if (old self).holds_only_tonight(day, hour) { @holds_only_tonight(day, hour + 1) }
+  claim @is_blank() and @tallies.size == old @tallies.size and result.size == @tallies.size
+  claim every plant, row in result {
+    row.is_from(old self, plant) and row.hour == day.hour_name(hour)
+  }
 
   name = day.hour_name(hour)
   var rows = List<Row>()
@@ -62,6 +89,13 @@ pub fn Logbook.end_hour(edit self, day: Day, hour: Int) -> List<Row> {
   for plant in 0..@tallies.size {
     invariant @probes.size == old @probes.size and @tallies.size == old @tallies.size
     invariant every later in plant..@probes.size { identical(@probes[later], (old @probes)[later]) }
+    invariant every later in plant..@tallies.size {
+      identical(@tallies[later], (old @tallies)[later])
+    }
+
+    invariant every done in 0..plant { identical(@tallies[done], Tally()) }
+    invariant rows.size == plant
+    invariant every done, row in rows { row.is_from(old self, done) and row.hour == name }
     invariant if (old self).holds_only_tonight(day, hour) {
       every done in 0..plant { @probes[done].holds_only_tonight(day, hour + 1) }
     }

@@ -11,6 +11,7 @@ import ./plants { Plant }
 import ./probe { Probe, Taken }
 import ./rig { Rig }
 import ./tally { Tally }
+import ./velocity { Method }
 import ./weather { Day }
 
 const seconds_per_turn = 4
@@ -130,6 +131,14 @@ fn Logger.serve(edit self, plants: [Plant], day: Day, now: Int, slot: Size) {
     any Lane.step(lane) returned some(given) { lane.plant == plant and identical(given, warmth) }
   }
 
+  // A measurement goes on until it has a fault or is recorded, and one that's refused has its
+  // fault.
+  claim if (old @lanes)[slot] is not none and @lanes[slot] is none {
+    Lane.step failed _ or Logbook.record called
+  }
+
+  claim every Logbook.record(_, plant) failed fault { @book.tallies[plant].faults.has(fault) }
+
   // A fault is listed under its own plant, and ends the measurement. It changes no flow or zero.
   claim every Lane.step(lane) failed fault {
     @book.tallies[lane.plant].faults.has(fault)
@@ -165,26 +174,57 @@ fn Logger.serve(edit self, plants: [Plant], day: Day, now: Int, slot: Size) {
   @lanes[slot] = none
 }
 
+spec fn was_read_by(plant: Int, method: Method) -> Bool {
+  any Logbook.record(_, at) returned reading { at == plant and reading.method == method }
+}
+
+// Whether the book has the methods of the readings so far and no others, and all the lanes' faults.
+spec fn is_up_to_date(book: Logbook) -> Bool {
+  (every plant, tally in book.tallies {
+    every method: Method { tally.has_reading_by(method) == was_read_by(plant, method) }
+  })
+    and every Lane.step(lane) failed fault {
+      lane.plant < book.tallies.size and book.tallies[lane.plant].faults.has(fault)
+    }
+}
+
 // Logs this hour of the run, and gives each plant's row for it.
 fn Logger.log_hour(edit self, plants: [Plant], days: [Day], hour: Size) -> List<Row> {
   proved require @is_on_schedule(plants, hour * 3600, served: 0) and @is_between_turns()
   claim @is_on_schedule(plants, (hour + 1) * 3600, served: 0) and @is_between_turns()
+  claim @heaters.remembers_every_pulse() and @heaters.has_kept(old @heaters)
 
   // Each night's zero is made from that night's measurements, and none that's left from another.
   proved require hour / 24 < days.size and @book.holds_only_tonight(days[hour / 24], hour % 24)
   claim @book.holds_only_tonight(days[hour / 24], hour % 24 + 1)
 
+  // Each plant has its row, which names the methods of this hour's readings of it, and no others.
+  proved require @book.is_blank() and @book.tallies.size == plants.size
+  claim @book.is_blank() and @book.tallies.size == plants.size and result.size == plants.size
+  claim every plant, row in result {
+    row.plant == plant
+      and row.hour == days[hour / 24].hour_name(hour % 24)
+      and every method: Method { row.names(method) == was_read_by(plant, method) }
+  }
+
+  // No broken wire or heater that it finds is left out.
+  claim every Lane.step(lane) failed fault { result[lane.plant].faults.has(fault) }
+
   day = days[hour / 24]
   end = days.size * 86_400
   for now in hour * 3600..(hour + 1) * 3600 {
     invariant @is_on_schedule(plants, now, served: 0) and @is_between_turns()
+    invariant @heaters.remembers_every_pulse() and @heaters.has_kept(old @heaters)
     invariant @book.holds_only_tonight(day, hour % 24)
+    invariant is_up_to_date(@book) and @book.tallies.size == plants.size
 
     if now % seconds_per_turn == 0 and now + lane_seconds <= end { @start_turn(plants, now) }
 
     for slot in 0..lane_count {
       invariant @is_on_schedule(plants, now, served: slot)
+      invariant @heaters.remembers_every_pulse() and @heaters.has_kept(old @heaters)
       invariant @book.holds_only_tonight(day, hour % 24)
+      invariant is_up_to_date(@book) and @book.tallies.size == plants.size
 
       @serve(plants, day, now, slot)
     }
@@ -233,6 +273,10 @@ pub fn run<E>(plants: [Plant], days: [Day], report: fn([Row]) fails E) {
       and taken.pulsed == taken.finished - 99
   }
 
+  // Each hour is logged once, and in order.
+  claim before Logger.log_hour(hour: logged) { logged == Logger.log_hour.calls.size }
+  claim if succeeds { Logger.log_hour.calls.size == days.size * 24 }
+
   claim never uses Rig.fire except [Heaters.pulse]
   claim never uses Logbook.record except [Logger.serve]
   claim never uses Probe.observe except [Logbook.record]
@@ -243,6 +287,8 @@ pub fn run<E>(plants: [Plant], days: [Day], report: fn([Row]) fails E) {
     invariant logger.heaters.remembers_every_pulse()
     invariant logger.is_on_schedule(plants, hour * 3600, served: 0) and logger.is_between_turns()
     invariant hour / 24 >= days.size or logger.book.holds_only_tonight(days[hour / 24], hour % 24)
+    invariant logger.book.is_blank() and logger.book.tallies.size == plants.size
+    invariant Logger.log_hour.calls.size == hour
 
     report(logger.log_hour(plants, days, hour))
   }

@@ -32,6 +32,11 @@ fn read_text(file: cli.File) -> Text {
 }
 
 fn run(options: Options) {
+  // The rows that are written out are the ones that the logger has just made.
+  claim before report.hourly(rows) {
+    last logger.Logger.log_hour returned logged and identical(rows, logged)
+  }
+
   plants_text = read_text(options.plants)
   (plot, hidden) = (plants.parse(plants_text), stems.parse(plants_text)) catch e {
     fail Failure.bad_input("{options.plants}: {e}")

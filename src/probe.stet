@@ -65,6 +65,12 @@ pub spec fn Probe.holds_only_tonight(self, day: Day, hour: Int) -> Bool {
 // Until its first still night, a probe is taken to be straight.
 pub fn Probe.read(self, warmth: Warmth) -> Reading {
   claim if @is_too_crooked { fails }
+  claim if not @is_too_crooked
+      and velocity.read(warmth, @zero?.spacing else velocity.straight) returns reading {
+    succeeds and identical(result, reading)
+  }
+
+  claim if velocity.read(warmth, @zero?.spacing else velocity.straight) fails { fails }
 
   reading = velocity.read(warmth, @zero?.spacing else velocity.straight)
   if @is_too_crooked { fail Fault.too_crooked }

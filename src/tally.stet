@@ -1,11 +1,18 @@
 // Adds up one plant's readings and faults for one hour.
 import ./fault { Fault }
-import ./velocity { Reading }
+import ./velocity { Method, Reading }
 
 pub table Methods | label: Str {
   ratio           | "ratio"
   peak            | "peak"
   both            | "ratio+peak"
+}
+
+pub spec fn Methods.has(self, method: Method) -> Bool {
+  match method {
+    :ratio => self is :ratio | :both
+    :peak => self is :peak | :both
+  }
 }
 
 // The mean of an hour's readings. There's no way to have the number without its methods.
@@ -19,6 +26,13 @@ pub type Tally {
 }
 
 pub fn Tally.new() -> Tally { Tally {} }
+
+pub spec fn Tally.has_reading_by(self, method: Method) -> Bool {
+  match method {
+    :ratio => @by_ratio > 0
+    :peak => @by_peak > 0
+  }
+}
 
 pub fn Tally.add(edit self, reading: Reading) {
   claim @by_ratio == old @by_ratio + Int(reading.method is :ratio)
@@ -47,8 +61,7 @@ pub fn Tally.flow(self) -> Flow? {
 
   // It names each method that gave a reading, and no other.
   claim if result is some(flow) {
-    (flow.methods is :ratio | :both) == (@by_ratio > 0)
-      and (flow.methods is :peak | :both) == (@by_peak > 0)
+    every method: Method { flow.methods.has(method) == @has_reading_by(method) }
   }
 
   readings = @by_ratio + @by_peak
