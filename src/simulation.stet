@@ -38,6 +38,8 @@ pub type Simulation {
   pub charger_gain: F64 = 1.0,  // A faulty charger reaches this many times the voltage it's set to.
   pub noise_millikelvins: F64 = 2.0,
 }
+  // With the claims on `now` and `wait_until`, this says that it never wakes early.
+  claim every method { @time >= old @time }
 
 pub fn Simulation.new(plants: [Plant], stems: [Stem], days: [Day], seed: Int) -> Simulation {
   require plants.size == stems.size
@@ -61,9 +63,15 @@ fn Simulation.needle(edit self, plant: Size, is_upper: Bool) -> u16 {
 }
 
 pub Simulation is Rig {
-  fn now(self) -> Duration { @time }
+  fn now(self) -> Duration {
+    claim result == @time
+
+    @time
+  }
 
   fn wait_until(edit self, time: Duration) {
+    claim @time == time
+
     if time < @time { panic("the logger missed its turn at the converter") }
     @time = time
   }

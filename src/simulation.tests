@@ -1,3 +1,6 @@
+import runtime
+import sim
+import tasks
 import ./helpers { is_near, plant, straight_stem, sunny_days }
 
 fn one_stem(stem: Stem) -> Simulation {
@@ -52,4 +55,42 @@ test "sap stops only on a humid, windless night" {
   expect stem.cm_per_hour(days, 6h) == 100.0
   expect stem.cm_per_hour(days, 18h) == 0.0
   expect stem.cm_per_hour(days, 42h) == 3.0 and stem.cm_per_hour(days, 66h) == 5.0
+}
+
+table Misuse      | complaint: Str {
+  late_turn       | "missed its turn"
+  high_voltage    | "set too high"
+  charger_left_on | "with the charger connected"
+  over_cap        | "exceeded its cap"
+  too_soon        | "before it had cooled"
+}
+
+fn commit(misuse: Misuse) {
+  pulse_at(1m)
+  match misuse {
+    :late_turn => Rig.wait_until(1m - 1us)
+    :high_voltage => Rig.charge(12_001)
+    :charger_left_on => {
+      Rig.charge(12_000)
+      _ = Rig.fire(0)
+    }
+    :over_cap => {}
+    :too_soon => pulse_at(16m - 1us)
+  }
+}
+
+// The other modules' tests count on these panics to catch a logger that breaks a rule.
+test "it stops a logger that misuses it or harms a plant" {
+  misuse = each(Misuse.all)
+  sim.allow_panics(1)
+  var complaint = ""
+  tasks.isolated(() => {
+    // A full capacitor holds 18.72 J.
+    plants = [Plant { ..plant("a"), cap_joules: if misuse is :over_cap { 18.719 } else { 18.721 } }]
+    with Rig = Simulation(plants, [straight_stem(0.0)], sunny_days(["no,no"]), 1) { commit(misuse) }
+  }) catch _ {
+    complaint = runtime.last_stop()?.message else ""
+  }
+
+  expect complaint.contains(misuse.complaint)
 }

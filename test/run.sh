@@ -41,3 +41,11 @@ code=0
 "$PROGRAM" missing weather.csv 2> err || code=$?
 test "$code" = 2
 grep -q 'no such file or folder' err
+
+# A log that couldn't be written doesn't pass for a finished one.
+if [ -c /dev/full ]; then
+  code=0
+  "$PROGRAM" plants.csv weather.csv > /dev/full 2> err || code=$?
+  test "$code" = 3
+  grep -q 'the output is incomplete' err
+fi
