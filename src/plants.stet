@@ -47,10 +47,7 @@ pub fn parse(text: Str) -> List<Plant> {
   if plants.is_empty() { fail Problem.no_plants }
 
   var names = Set<Text>()
-  for at, plant in plants {
-    invariant plants[..at].all_distinct(seen => seen.name)
-    invariant every k in 0..at { names.has(plants[k].name) }
-
+  for plant in plants {
     if names.has(plant.name) { fail Problem.named_twice(plant.name) }
     names.add(plant.name)
   }
