@@ -38,6 +38,11 @@ pub spec fn Logbook.is_blank(self) -> Bool {
   every tally in @tallies { identical(tally, Tally()) }
 }
 
+pub spec fn Logbook.has_zeros_of(self, before: Logbook) -> Bool {
+  @probes.size == before.probes.size
+    and every plant, probe in @probes { identical(probe.zero, before.probes[plant].zero) }
+}
+
 pub spec fn Logbook.holds_only_tonight(self, day: Day, hour: Int) -> Bool {
   every probe in @probes { probe.holds_only_tonight(day, hour) }
 }
@@ -78,6 +83,7 @@ spec fn Row.is_from(self, book: Logbook, plant: Int) -> Bool {
 // Gives each plant's row for this hour, counted from the day's dawn.
 pub fn Logbook.end_hour(edit self, day: Day, hour: Int) -> List<Row> {
   claim if (old self).holds_only_tonight(day, hour) { @holds_only_tonight(day, hour + 1) }
+  claim every plant, probe in @probes { probe.has_zero_from((old @probes)[plant], day, hour) }
   claim @is_blank() and @tallies.size == old @tallies.size and result.size == @tallies.size
   claim every plant, row in result {
     row.is_from(old self, plant) and row.hour == day.hour_name(hour)
@@ -94,6 +100,7 @@ pub fn Logbook.end_hour(edit self, day: Day, hour: Int) -> List<Row> {
     }
 
     invariant every done in 0..plant { identical(@tallies[done], Tally()) }
+    invariant every done in 0..plant { @probes[done].has_zero_from((old @probes)[done], day, hour) }
     invariant rows.size == plant
     invariant every done, row in rows { row.is_from(old self, done) and row.hour == name }
     invariant if (old self).holds_only_tonight(day, hour) {

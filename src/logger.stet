@@ -121,7 +121,8 @@ fn Logger.serve(edit self, plants: [Plant], day: Day, now: Int, slot: Size) {
   claim @is_on_schedule(plants, now, served: slot + 1)
   claim before heaters.stop_early_pulse() { has_woken_early() }
 
-  // What it notes toward a zero is tonight's.
+  // It changes no zero, and what it notes toward the next is tonight's.
+  claim @book.has_zeros_of(old @book)
   claim if now >= 0 and (old @book).holds_only_tonight(day, now / 3600 % 24) {
     @book.holds_only_tonight(day, now / 3600 % 24)
   }
@@ -131,8 +132,7 @@ fn Logger.serve(edit self, plants: [Plant], day: Day, now: Int, slot: Size) {
     any Lane.step(lane) returned some(given) { lane.plant == plant and identical(given, warmth) }
   }
 
-  // A measurement goes on until it has a fault or is recorded, and one that's refused has its
-  // fault.
+  // A measurement goes on until it has a fault or is recorded. If it's refused, the reason is kept.
   claim if (old @lanes)[slot] is not none and @lanes[slot] is none {
     Lane.step failed _ or Logbook.record called
   }
@@ -194,6 +194,11 @@ fn Logger.log_hour(edit self, plants: [Plant], days: [Day], hour: Size) -> List<
   claim @is_on_schedule(plants, (hour + 1) * 3600, served: 0) and @is_between_turns()
   claim @heaters.remembers_every_pulse() and @heaters.has_kept(old @heaters)
 
+  // Only the end of a humid, windless night changes a zero.
+  claim every plant, probe in @book.probes {
+    probe.has_zero_from((old @book).probes[plant], days[hour / 24], hour % 24)
+  }
+
   // Each night's zero is made from that night's measurements, and none that's left from another.
   proved require hour / 24 < days.size and @book.holds_only_tonight(days[hour / 24], hour % 24)
   claim @book.holds_only_tonight(days[hour / 24], hour % 24 + 1)
@@ -215,7 +220,7 @@ fn Logger.log_hour(edit self, plants: [Plant], days: [Day], hour: Size) -> List<
   for now in hour * 3600..(hour + 1) * 3600 {
     invariant @is_on_schedule(plants, now, served: 0) and @is_between_turns()
     invariant @heaters.remembers_every_pulse() and @heaters.has_kept(old @heaters)
-    invariant @book.holds_only_tonight(day, hour % 24)
+    invariant @book.holds_only_tonight(day, hour % 24) and @book.has_zeros_of(old @book)
     invariant is_up_to_date(@book) and @book.tallies.size == plants.size
 
     if now % seconds_per_turn == 0 and now + lane_seconds <= end { @start_turn(plants, now) }
@@ -223,7 +228,7 @@ fn Logger.log_hour(edit self, plants: [Plant], days: [Day], hour: Size) -> List<
     for slot in 0..lane_count {
       invariant @is_on_schedule(plants, now, served: slot)
       invariant @heaters.remembers_every_pulse() and @heaters.has_kept(old @heaters)
-      invariant @book.holds_only_tonight(day, hour % 24)
+      invariant @book.holds_only_tonight(day, hour % 24) and @book.has_zeros_of(old @book)
       invariant is_up_to_date(@book) and @book.tallies.size == plants.size
 
       @serve(plants, day, now, slot)

@@ -62,6 +62,13 @@ pub spec fn Probe.holds_only_tonight(self, day: Day, hour: Int) -> Bool {
     or (@tonight.heard > 0 and is_humid_and_windless(day) and 22 <= 6 + hour < 24 + 5)
 }
 
+// Whether its zero is as it was, unless this hour from dawn ends a still night, at 05:00. A new
+// zero has to bear that night.
+pub spec fn Probe.has_zero_from(self, before: Probe, day: Day, hour: Int) -> Bool {
+  identical(@zero, before.zero)
+    or (is_humid_and_windless(day) and 6 + hour + 1 == 24 + 5 and @zero?.night == day)
+}
+
 // Until its first still night, a probe is taken to be straight.
 pub fn Probe.read(self, warmth: Warmth) -> Reading {
   claim if @is_too_crooked { fails }
@@ -105,7 +112,7 @@ pub fn Probe.observe(edit self, warmth: Warmth, taken: Taken) {
 // Sets the zero as a still night's last hour ends.
 pub fn Probe.end_hour(edit self, day: Day, hour: Int) {
   claim if not is_humid_and_windless(day) { identical(self, old self) }
-  claim identical(@zero, old @zero) or (@zero is some(zero) and zero.night == day)
+  claim @has_zero_from(old self, day, hour)
 
   // Nothing is carried over to the next night.
   claim if (old self).holds_only_tonight(day, hour) { @holds_only_tonight(day, hour + 1) }
