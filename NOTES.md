@@ -7,6 +7,9 @@
   printed. Each row says which night's zero it used, if any.
 - **Does cooling carry over from one run to the next?** Here every run starts with new, cold
   stems. On real hardware, the logger would have to wait out the cooling time after a restart.
+- **How close is close enough, for a weak pulse?** With a cap under 5 J, noise now and then puts an
+  hour's flow 10 to 15% out. Here those flows are still printed, and README.md asks for 8 J. To
+  withhold them would cost such probes many good readings too.
 
 ## Rules that must always hold
 1. A stem is never heated again before its cooling time has passed.
