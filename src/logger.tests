@@ -68,6 +68,13 @@ test "a broken probe gives its fault and no flow, and its neighbor carries on" {
   expect is_near(neighbor.sum(row => row.speed()), sunny_day_cm(12.0), 2.0)
 }
 
+// An upper needle that's too near is warmest early, just as it would be in fast sap.
+test "still sap isn't logged as a fast flow when the lower needle is out of reach" {
+  stem = Stem { ..straight_stem(0.0), upper_mm: each(5.5, 5.0, 3.0), lower_mm: 30.0 }
+  rows = log([plant("a")], [stem], ["no,no"])
+  expect rows.all(row => row.flow is none and row.faults == [Fault.lower_faint])
+}
+
 // Without noise, a plant's rows depend on nothing but its own stem and its turns at the rig.
 fn quiet_log(plants: [Plant], stems: [Stem]) -> List<Row> {
   days = sunny_days(["yes,yes"])
