@@ -191,6 +191,32 @@ test "once a still night has passed, a flow is either close or withheld with a f
   expect measured > 100  // Most of these probes are too crooked or too weak to be read.
 }
 
+// Until a still night, nothing is known of where the needles are. Slow sap can then be misread, but
+// it can't pass for fast sap, or be read at all without both needles.
+test "slow sap is only ever read from both needles, wherever they are" {
+  var rng = random.new(each(1, 2)), plants = List<Plant>(), stems = List<Stem>()
+  for _ in 0..400 {
+    plants.push(Plant { ..plant("a"), cap_joules: Thousandths.units(rng.between(1, 20_000)) })
+    stems.push(Stem {
+      noon_cm_per_hour: 20.0 * rng.float(),
+      upper_mm: 3.0 + 27.0 * rng.float().powi(3),
+      lower_mm: 3.0 + 27.0 * rng.float(),
+    })
+  }
+
+  rows = log(plants, stems, ["no,no"])
+  for row in rows {
+    stem = stems[row.plant]
+    if row.flow is some(flow) {
+      expect flow.methods == :ratio and max(stem.upper_mm, stem.lower_mm) < 25.0
+    } else {
+      expect not row.faults.is_empty()
+    }
+  }
+
+  expect rows.count(row => row.flow is not none) > 1000
+}
+
 // A Plain value owns no other memory, so it's never any larger than this.
 fn fixed_size<T: Plain>(value: T) -> Int { bytes.memory_size(value) else panic("it's plain") }
 
