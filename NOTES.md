@@ -38,7 +38,8 @@
 - A new zero takes effect at 05:00, and replaces the last one.
 - A probe that's `too_crooked` keeps its old zero, and gives no flow until a later still night
   finds its needles.
-- If only one method has an answer, it's used, even on the other side of 40 cm/h. The peak is never
-  used below 25 cm/h.
+- If only one method has an answer, it's used, even on the other side of 40 cm/h. The peak is only
+  used if both its time and the way that the needle then cools show at least 25 cm/h. So slow sap
+  with a cold lower needle is a fault, even if the upper needle is too near.
 - Downward flow is negative, and only the ratio can read it.
 - All wood is taken to have a diffusivity of 0.25 mm²/s and a heat capacity of 2.8 J/cm³K.

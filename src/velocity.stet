@@ -59,11 +59,23 @@ pub fn by_ratio(warmth: Warmth, spacing: Spacing) -> F64? {
   (carried + (spacing.upper - spacing.lower) / (2.0 * ratio_seconds)) * cm_per_hour
 }
 
+// The rise that's left at `ratio_seconds`, if sap of this speed carries the warmth away. Given the
+// time of the peak, that's the same wherever the needle is.
+fn Peak.rise_left(self, speed: F64) -> F64 {
+  share = @seconds / ratio_seconds
+  carried = speed / cm_per_hour * (ratio_seconds - @seconds)
+  @rise * share * (1.0 - share - carried * carried / (4.0 * diffusivity * ratio_seconds)).exp()
+}
+
 // The T-max method (Cohen and others, 1981). Returns none unless the peak shows a fast flow.
 pub fn by_peak(warmth: Warmth, spacing: Spacing) -> F64? {
   peak = try warmth.peak
   carried_squared = spacing.upper * spacing.upper - 4.0 * diffusivity * peak.seconds
   if peak.rise < least_peak_rise or carried_squared < 0.0 { return none }
+
+  // A needle that's nearer than it's thought to be also peaks early, but in slow sap it stays warm.
+  if warmth.upper_rise > peak.rise_left(slowest_peak) { return none }
+
   speed = carried_squared.sqrt() / peak.seconds * cm_per_hour
   if speed < slowest_peak { none } else { speed }
 }

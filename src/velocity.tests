@@ -39,6 +39,13 @@ test "a cold lower needle in slow sap isn't taken for fast flow" {
   expect read(warmth, straight) fails :lower_faint
 }
 
+test "the way that the upper needle cools tells fast sap from slow, wherever the needle is" {
+  upper = each(3.0, 4.0, 5.0, 5.9)
+  speed = each(0.0, 24.5, 25.5, 300.0)
+  warmth = ideal_warmth(speed, Spacing { ..straight, upper })
+  expect (by_peak(warmth, straight) is none) == (speed < 25.0)
+}
+
 test "a cold upper needle gives no flow, even if its noise has a peak" {
   warmth = Warmth { upper_rise: 1.0, lower_rise: 900.0, peak: Peak { seconds: 9.0, rise: 4.0 } }
   expect read(warmth, straight) fails :upper_faint
