@@ -142,6 +142,14 @@ test "900 plants, which fill every lane, each get their own flow every hour" {
   }
 }
 
+test "a variety that cools slowly doesn't lose its hours to one that cools fast" {
+  set_time_limit(120s)
+  plants =
+    List.filled(400, plant("a")) + List.filled(400, Plant { ..plant("b"), cooling_minutes: 45 })
+  rows = log(plants, List.filled(800, straight_stem(28.0)), ["no,no"])
+  expect rows[800..].count(row => row.flow is none) == 0
+}
+
 test "a crooked probe is wrong until a still night, and right by both methods after it" {
   stem = Stem { ..straight_stem(80.0), upper_mm: 6.9, lower_mm: 5.4 }
   rows = log([plant("a")], [stem], ["yes,no", "no,yes", "yes,yes", "no,no", "no,no"])
