@@ -150,6 +150,23 @@ test "a variety that cools slowly doesn't lose its hours to one that cools fast"
   expect rows[800..].count(row => row.flow is none) == 0
 }
 
+test "cooling times under an hour never decide which plants are left unread" {
+  set_time_limit(120s)
+  count = each(300, 700, 900, 1300)
+  var rng = random.new(count)
+  plants = List.filled_by(count, _ => Plant { ..plant("a"), cooling_minutes: rng.between(0, 59) })
+  rows = log(plants, List.filled(count, straight_stem(20.0)), ["no,no"])
+
+  var hours_read = List.filled(count, 0)
+  for row in rows[count..] {
+    if row.flow is not none { hours_read[row.plant] += 1 }
+  }
+
+  // The rig has 900 pulses an hour. If that isn't one for each plant, they're shared evenly.
+  share = 23 * min(count, 900)
+  expect hours_read.all(hours => share / count <= hours <= share.ceil_div(count))
+}
+
 test "a crooked probe is wrong until a still night, and right by both methods after it" {
   stem = Stem { ..straight_stem(80.0), upper_mm: 6.9, lower_mm: 5.4 }
   rows = log([plant("a")], [stem], ["yes,no", "no,yes", "yes,yes", "no,no", "no,no"])
