@@ -24,9 +24,11 @@
 - A stem rests for at least 10 minutes, however short its cooling time. Its next measurement then
   starts with a minute of baseline, so a cooling time of 15 minutes gives a pulse every 16.
 - If the rig falls so far behind that a stem wouldn't be cool for its next pulse, that measurement
-  is put off a minute at a time. The simulated rig is never late.
-- The rig fires at most 900 pulses an hour, and the plant that has been ready for longest goes
-  first. With more plants than that, or a cooling time of an hour or more, some rows have no reading.
+  is put off until it will be. The simulated rig is never late.
+- The rig fires at most 900 pulses an hour, and of the plants that have rested, the one that has
+  gone longest without a turn goes first. While every cooling time is under an hour, up to 900
+  plants are each measured in every hour after the first, and more than that share the turns evenly.
+  With over 900 plants, or any longer cooling time, some rows can have no reading and no fault.
 - An hour with no reading has empty cells for its flow and method, and never a 0.
 - A reading belongs to the hour in which it's finished, 100 seconds after its pulse. No measurement
   is started that the run would cut short.

@@ -25,36 +25,19 @@ const least_rest = 10m
 // A plant, and the second of the run from which it may be measured.
 type Waiting { ready: Int, plant: Size }
 
-fn is_sooner(a: Waiting, b: Waiting) -> Bool { (a.ready, a.plant) < (b.ready, b.plant) }
-
-// Puts the first plant back in the queue, to be ready at another time.
-fn requeue_first(edit queue: Heap<Waiting>, ready: Int) {
-  proved require queue.items().all_distinct(waiting => waiting.plant)
-  claim queue.items().all_distinct(waiting => waiting.plant)
-  claim every waiting in queue.items() {
-    if waiting.plant == (old queue).items()[0].plant {
-      waiting.ready == ready
-    } else {
-      (old queue).items().has(waiting)
-    }
-  }
-
-  first = queue.peek() else panic("the caller has just seen it")
-  moved = Waiting { ready, plant: first.plant }
-  spec before = queue.items()
-  queue.replace_first(moved, is_sooner)
-  proof distinct_with(before, 0, moved, waiting => waiting.plant)
-  proof permutation_distinct(queue.items(), before.with_item_at(0, moved), waiting => waiting.plant)
+type Logger {
+  heaters: Heaters,
+  queue: List<Waiting>,  // Every plant, in the order of their last turns.
+  lanes: [Lane?; lane_count],
+  book: Logbook,
 }
 
-type Logger { heaters: Heaters, queue: Heap<Waiting>, lanes: [Lane?; lane_count], book: Logbook }
-
 fn Logger.new(count: Size) -> Logger {
-  claim result.queue.items().all_distinct(waiting => waiting.plant)
+  claim result.queue.all_distinct(waiting => waiting.plant)
 
   Logger {
     heaters: Heaters(count),
-    queue: Heap.of(List.filled_by(count, plant => Waiting { ready: 0, plant }), is_sooner),
+    queue: List.filled_by(count, plant => Waiting { ready: 0, plant }),
     lanes: [none; lane_count],
     book: Logbook(count),
   }
@@ -62,7 +45,7 @@ fn Logger.new(count: Size) -> Logger {
 
 // What's true of the lanes in this second of the run, once the first `served` have had their slots.
 spec fn Logger.is_on_schedule(self, plants: [Plant], now: Int, served: Int) -> Bool {
-  @queue.items().all_distinct(waiting => waiting.plant) and every slot in 0..lane_count {
+  @queue.all_distinct(waiting => waiting.plant) and every slot in 0..lane_count {
     if @lanes[slot] is some(lane) {
       // It started in its own turn, and has kept step with the run.
       (lane.pulse_due - seconds_before) % lane_seconds == slot * seconds_per_turn
@@ -74,7 +57,7 @@ spec fn Logger.is_on_schedule(self, plants: [Plant], now: Int, served: Int) -> B
         and (lane.second > 0 or @heaters.has_cooled(plants, lane.plant, lane.pulse_due * 1s))
         // No other lane has its plant, or can get it before this one is done.
         and every other in 0..lane_count { other == slot or @lanes[other]?.plant != lane.plant }
-        and every waiting in @queue.items() {
+        and every waiting in @queue {
           waiting.plant != lane.plant or waiting.ready >= lane.pulse_due + seconds_after
         }
     }
@@ -91,7 +74,8 @@ spec fn has_woken_early() -> Bool {
   last Rig.wait_until(due) returned _ and last Rig.now returned time_now and time_now < due
 }
 
-// Gives the lane that has just come free to the plant that has been ready for longest.
+// Gives the lane that has just come free to the ready plant that has gone longest without a turn.
+// A plant keeps its place while it rests, so a longer cooling time doesn't mean a longer wait.
 fn Logger.start_turn(edit self, plants: [Plant], now: Int) {
   proved require @is_on_schedule(plants, now, served: 0) and @is_between_turns()
   proved require now >= 0 and now % seconds_per_turn == 0
@@ -102,17 +86,15 @@ fn Logger.start_turn(edit self, plants: [Plant], now: Int) {
     (old @lanes)[slot] is none or identical(@lanes[slot], (old @lanes)[slot])
   }
 
-  Waiting { ready, plant } = @queue.peek() else return
-  if ready > now { return }
-
-  // The queue goes by when the last pulse was due. If it came late, the plant has to wait longer.
+  // `ready` goes by when the last pulse was due. If it came late, the plant has to wait longer.
   pulse_due = now + seconds_before
-  if not @heaters.has_cooled(plants, plant, pulse_due * 1s) {
-    requeue_first(edit @queue, pulse_due)
-    return
-  }
+  at = @queue.find_where(waiting => {
+    waiting.ready <= now and @heaters.has_cooled(plants, waiting.plant, pulse_due * 1s)
+  }) else return
 
-  requeue_first(edit @queue, pulse_due + max(plants[plant].cooling_time(), least_rest).seconds())
+  plant = @queue.remove(at).plant
+  rest = max(plants[plant].cooling_time(), least_rest)
+  @queue.push(Waiting { ready: pulse_due + rest.seconds(), plant })
   @lanes[now / seconds_per_turn % lane_count] = Lane(plant, pulse_due)
 }
 
@@ -158,7 +140,7 @@ fn Logger.serve(edit self, plants: [Plant], day: Day, now: Int, slot: Size) {
     other == slot or identical(@lanes[other], (old @lanes)[other])
   }
 
-  claim identical(@queue.items(), (old @queue).items())
+  claim identical(@queue, old @queue)
 
   edit lane = @lanes[slot] else return
   plant = lane.plant
