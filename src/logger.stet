@@ -264,6 +264,10 @@ pub fn run<E>(plants: [Plant], days: [Day], report: fn([Row]) fails E) {
   claim before Logger.log_hour(hour: logged) { logged == Logger.log_hour.calls.size }
   claim if succeeds { Logger.log_hour.calls.size == days.size * 24 }
 
+  // Between the hours, nothing drops a zero or sets one.
+  claim Logbook.new.calls.size <= 1
+  claim never uses Logbook.end_hour except [Logger.log_hour]
+
   claim never uses Rig.fire except [Heaters.pulse]
   claim never uses Logbook.record except [Logger.serve]
   claim never uses Probe.observe except [Logbook.record]
