@@ -7,9 +7,22 @@
   printed. Each row says which night's zero it used, if any.
 - **Does cooling carry over from one run to the next?** Here every run starts with new, cold
   stems. On real hardware, the logger would have to wait out the cooling time after a restart.
-- **How close is close enough, for a weak pulse?** With a cap under 5 J, noise now and then puts an
-  hour's flow 10 to 15% out. Here those flows are still printed, and README.md asks for 8 J. To
+- **How close is close enough, for a weak pulse?** With a cap under 8 J, noise now and then puts an
+  hour's flow 10 to 17% out. Here those flows are still printed, and README.md asks for 8 J. To
   withhold them would cost such probes many good readings too.
+- **Should a still night that's too faint to read count against a probe?** Here it does, since weak
+  pulses look like needles that are far away. So a straight probe with a cap of 4.5 J is called
+  `too_crooked`, and loses its daytime flows. It could get a fault of its own, or carry on unzeroed.
+- **Should a probe with no zero give a flow?** Here it does, with `zero_night` empty and no fault. A
+  needle that's 1 mm too near reads 45 cm/h as 75, and a lower one at 15 mm reads still sap as 36.
+  To withhold those would leave a dry or windy site with no results.
+- **Is an hour's flow the mean of its readings, or of the whole hour?** Here it's the readings', and
+  an hour with none is left empty. With one reading an hour, a first hour of 13 cm/h can be logged
+  as 0.5, though the day's total is right. With one every two hours, the rows add up to half of what
+  the plant drank. Drawing a line between readings would mend both, but print flows that no method
+  measured, and print them late.
+- **When are two names the same plant?** Here it's only if they're spelled exactly alike, apart from
+  spaces and tabs around them. `A1` and `a1` are two plants, each with its own cooling time.
 
 ## Rules that must always hold
 1. A stem is never heated again before its cooling time has passed.
@@ -39,7 +52,7 @@
   before 05:00. A still night in which a probe has no such measurement changes nothing.
 - A new zero takes effect at 05:00, and replaces the last one.
 - A probe that's `too_crooked` keeps its old zero, and gives no flow until a later still night
-  finds its needles.
+  finds its needles. It's still pulsed, so that it can recover.
 - If only one method has an answer, it's used, even on the other side of 40 cm/h. The peak is only
   used if both its time and the way that the needle then cools show at least 25 cm/h. So slow sap
   with a cold lower needle is a fault, even if the upper needle is too near.
