@@ -1,7 +1,7 @@
 // What's known about each plant: its probe's zero, and this hour's readings and faults.
 import time
 import ./fault { Fault }
-import ./probe { Probe, Taken }
+import ./probe { Finding, Probe, Taken }
 import ./tally { Flow, Tally }
 import ./velocity { Method, Reading, Warmth }
 import ./weather { Day }
@@ -13,17 +13,27 @@ pub data Row {
   flow: Flow?,
   zero_night: time.Date?,  // The night whose zero the hour's readings used.
   faults: List<Fault>,
+  warmths: List<Warmth> = [],  // Of each finished measurement, whether or not it gave a reading.
+  finding: Finding? = none,    // Of a still night that ended with this hour.
 }
 
 pub spec fn Row.names(self, method: Method) -> Bool {
   @flow is some(flow) and flow.methods.has(method)
 }
 
-pub type Logbook { pub readonly probes: List<Probe>, pub readonly tallies: List<Tally> }
-  claim @probes.size == @tallies.size
+pub type Logbook {
+  pub readonly probes: List<Probe>,
+  pub readonly tallies: List<Tally>,
+  warmths: List<List<Warmth>>,
+}
+  claim @probes.size == @tallies.size and @warmths.size == @tallies.size
 
 pub fn Logbook.new(count: Size) -> Logbook {
-  Logbook { probes: List.filled(count, Probe()), tallies: List.filled(count, Tally()) }
+  Logbook {
+    probes: List.filled(count, Probe()),
+    tallies: List.filled(count, Tally()),
+    warmths: List.filled(count, []),
+  }
 }
 
 pub spec fn Logbook.differs_only_at(self, before: Logbook, plant: Size) -> Bool {
@@ -59,6 +69,7 @@ pub fn Logbook.record(edit self, plant: Size, warmth: Warmth, taken: Taken) -> i
 
   claim if (old @probes)[plant].read(warmth) fails { fails }
 
+  @warmths[plant].push(warmth)
   @probes[plant].observe(warmth, taken)
   reading = @probes[plant].read(warmth)
   @tallies[plant].add(reading)
@@ -109,8 +120,16 @@ pub fn Logbook.end_hour(edit self, day: Day, hour: Int) -> List<Row> {
 
     tally = replace(edit @tallies[plant], Tally())
     zero_night = @probes[plant].zero?.night.date
-    @probes[plant].end_hour(day, hour)
-    rows.push(Row { hour: name, plant, flow: tally.flow(), zero_night, faults: tally.faults })
+    finding = @probes[plant].end_hour(day, hour)
+    rows.push(Row {
+      hour: name,
+      plant,
+      flow: tally.flow(),
+      zero_night,
+      faults: tally.faults,
+      warmths: replace(edit @warmths[plant], []),
+      finding,
+    })
   }
 
   rows

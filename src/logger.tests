@@ -180,6 +180,21 @@ test "a crooked probe is wrong until a still night, and right by both methods af
   }
 }
 
+test "a row has the warmth of each measurement, and what a still night found as it ended" {
+  sound = straight_stem(20.0)
+  stems = [sound, Stem { ..sound, lower_mm: 30.0 }, Stem { ..sound, breaks: :heater }]
+  rows = log(List.filled(3, plant("a")), stems, ["yes,no", "yes,yes"])
+  (read, faint, broken) = (rows_of(rows, 0), rows_of(rows, 1), rows_of(rows, 2))
+  expect read.all(row => row.warmths.size == row.flow?.readings)
+  expect faint.all(row => row.flow is none and row.warmths.size is 3 | 4)
+  expect broken.all(row => row.warmths.is_empty())
+
+  findings = rows.filter(row => row.finding is not none)
+  expect findings.map(row => "{row.hour} {row.plant}")
+    == ["2027-01-03T04:00 0", "2027-01-03T04:00 1"]
+  expect findings.all(row => row.finding?.night.date == time.Date.of(2027, 1, 2))
+}
+
 // Whatever the probe and however weak the pulse, a number that's printed can be trusted. And a
 // probe within 1 mm of straight, with 8 J or more, is never refused.
 test "once a still night has passed, a flow is either close or withheld with a fault" {

@@ -46,6 +46,10 @@ spec fn Taken.is_in_still_night(self) -> Bool {
     and 6 * 3600 + @finished < 29 * 3600
 }
 
+// Where a still night found a probe's needles. It has no spacing if they were too crooked.
+pub type Finding { pub readonly night: Day, spacing: Spacing? }
+  claim is_humid_and_windless(@night)
+
 pub type Probe {
   pub readonly zero: Zero? = none,
   is_too_crooked: Bool = false,
@@ -109,8 +113,13 @@ pub fn Probe.observe(edit self, warmth: Warmth, taken: Taken) {
   @tonight.log_ratios += log_ratio
 }
 
-// Sets the zero as a still night's last hour ends.
-pub fn Probe.end_hour(edit self, day: Day, hour: Int) {
+pub fn Probe.apply(edit self, finding: Finding) {
+  @is_too_crooked = finding.spacing is none
+  if finding.spacing is some(spacing) { @zero = Zero { spacing, night: finding.night } }
+}
+
+// Sets the zero as a still night's last hour ends, and returns what that night found.
+pub fn Probe.end_hour(edit self, day: Day, hour: Int) -> ignorable Finding? {
   claim if not is_humid_and_windless(day) { identical(self, old self) }
   claim @has_zero_from(old self, day, hour)
 
@@ -120,8 +129,8 @@ pub fn Probe.end_hour(edit self, day: Day, hour: Int) {
   // Faint measurements alone give no zero, and nor do needles that are far out of place.
   claim identical(@zero, old @zero) or (old @tonight.usable != 0 and not @is_too_crooked)
 
-  if not day.has_still_night() or hour != last_still_hour or @tonight.heard == 0 { return }
-  found = replace(edit @tonight, NightSums {}).spacing()
-  @is_too_crooked = found is none
-  if found is some(spacing) { @zero = Zero { spacing, night: day } }
+  if not day.has_still_night() or hour != last_still_hour or @tonight.heard == 0 { return none }
+  finding = Finding { night: day, spacing: replace(edit @tonight, NightSums {}).spacing() }
+  @apply(finding)
+  finding
 }
