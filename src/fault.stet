@@ -10,3 +10,9 @@ pub type Fault =
   | heater_wire   // The capacitor didn't empty into the heater.
   | overcharged   // The capacitor held more than the plant's cap, so it wasn't fired.
   | undercharged  // It held too little to be worth firing.
+
+// Whether it comes from reading a finished measurement, so that another zero could change it.
+pub table depends_on_zero(fault: Fault) -> Bool {
+  :upper_faint or :lower_faint or :both_faint or :too_crooked                 => true
+  :upper_wire or :lower_wire or :heater_wire or :overcharged or :undercharged => false
+}

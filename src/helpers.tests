@@ -1,5 +1,9 @@
 // What the tests of several modules share.
+import ./logbook { Row }
+import ./logger
 import ./plants { Plant }
+import ./rig { Rig }
+import ./simulation { Simulation }
 import ./stems { Stem }
 import ./weather { Day }
 
@@ -28,3 +32,14 @@ pub fn sunny_days(nights: [Str]) -> List<Day> {
   for at, marks in nights { text.add("2027-01-{(at + 1).zero_pad(2)},100,{marks}\n") }
   weather.parse(text) catch e { panic("{e}") }
 }
+
+// The hourly rows of a simulated run on those days.
+pub fn log(plants: [Plant], stems: [Stem], nights: [Str], charger_gain: F64 = 1.0) -> List<Row> {
+  days = sunny_days(nights)
+  var simulation = Simulation(plants, stems, days, 1), rows = List<Row>()
+  simulation.charger_gain = charger_gain
+  with Rig = edit simulation { logger.run(plants, days, hour => rows.extend(hour)) }
+  rows
+}
+
+pub fn rows_of(rows: [Row], plant: Size) -> List<Row> { rows.filter(row => row.plant == plant) }

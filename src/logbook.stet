@@ -13,8 +13,8 @@ pub data Row {
   flow: Flow?,
   zero_night: time.Date?,  // The night whose zero the hour's readings used.
   faults: List<Fault>,
-  warmths: List<Warmth> = [],  // Of each finished measurement, whether or not it gave a reading.
-  finding: Finding? = none,    // Of a still night that ended with this hour.
+  warmths: List<Warmth> = [],     // Of each finished measurement, whether or not it gave a reading.
+  finding: Box<Finding>? = none,  // Of a still night that ended with this hour.
 }
 
 pub spec fn Row.names(self, method: Method) -> Bool {
@@ -128,7 +128,7 @@ pub fn Logbook.end_hour(edit self, day: Day, hour: Int) -> List<Row> {
       zero_night,
       faults: tally.faults,
       warmths: replace(edit @warmths[plant], []),
-      finding,
+      finding: finding.map(found => Box.of(found)),
     })
   }
 

@@ -5,23 +5,13 @@ import math { pi }
 import random
 import time
 import ./fault { Fault }
-import ./helpers { is_near, plant, straight_stem, sunny_days }
+import ./helpers { is_near, log, plant, rows_of, straight_stem, sunny_days }
 import ./measurement { Measurement }
 import ./plants { Thousandths }
 import ./simulation { Simulation }
 import ./stems { Part, Stem }
 
-fn log(plants: [Plant], stems: [Stem], nights: [Str], charger_gain: F64 = 1.0) -> List<Row> {
-  days = sunny_days(nights)
-  var simulation = Simulation(plants, stems, days, 1), rows = List<Row>()
-  simulation.charger_gain = charger_gain
-  with Rig = edit simulation { run(plants, days, hour => rows.extend(hour)) }
-  rows
-}
-
 fn Row.speed(self) -> F64 { @flow?.cm_per_hour else panic("there's no flow at {@hour}") }
-
-fn rows_of(rows: [Row], plant: Size) -> List<Row> { rows.filter(row => row.plant == plant) }
 
 // How far the warmth travels on a sunny day, which is the area under half a sine wave.
 fn sunny_day_cm(noon_cm_per_hour: F64) -> F64 { noon_cm_per_hour * 24.0 / pi }

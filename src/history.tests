@@ -1,0 +1,71 @@
+import bytes
+import ./helpers { is_near, log, plant, straight_stem }
+import ./plants { Plant }
+import ./stems { Part, Stem }
+
+fn correct(rows: [Row]) -> List<Hour> {
+  var history = History()
+  for row in rows { history.add(row) }
+  history.corrected()
+}
+
+fn as_logged(row: Row) -> Hour {
+  Hour { flow: row.flow, faults: row.faults, zero_night: row.zero_night }
+}
+
+fn Hour.speed(self) -> F64 { @flow?.cm_per_hour else panic("there's no flow") }
+
+const crooked = Stem { noon_cm_per_hour: 45.0, upper_mm: 6.9, lower_mm: 5.4 }
+
+test "the first still night corrects the numbers and methods before it" {
+  rows = log([plant("a")], [crooked], ["no,no", "yes,yes"])
+  hours = correct(rows)
+  expect rows[5].flow?.methods == :ratio and as_logged(rows[5]).speed() < 42.0
+  expect hours[5].flow?.methods == :peak and is_near(hours[5].speed(), 44.5, 1.0)
+  expect is_near(hours[20].speed(), 3.6, 0.1) and is_near(hours[44].speed(), 0.0, 0.1)
+  expect hours.size == 48 and hours.all(hour => hour.zero_night == time.Date.of(2027, 1, 2))
+}
+
+test "later still nights apply only from 05:00, as in the hourly log" {
+  rows = log([plant("a")], [crooked], ["yes,yes", "yes,yes", "yes,yes"])
+  hours = correct(rows)
+  expect hours[..47].all(hour => hour.zero_night == time.Date.of(2027, 1, 1))
+  expect hours[23..] == rows[23..].map(as_logged)
+}
+
+test "without a still night, every hour stays as it was logged, even an empty one" {
+  plants = [Plant { ..plant("a"), cooling_minutes: each(15, 200) }]
+  rows = log(plants, [each(crooked, Stem { ..crooked, lower_mm: 30.0 })], ["yes,no", "no,yes"])
+  expect correct(rows) == rows.map(as_logged)
+}
+
+test "a probe that's found too crooked loses its earlier flows" {
+  rows = log([plant("a")], [Stem { ..straight_stem(20.0), lower_mm: 9.0 }], ["no,no", "yes,yes"])
+  expect rows[..47].all(row => row.flow is not none)
+  expect correct(rows)
+    .all(hour => hour == Hour { flow: none, faults: [:too_crooked], zero_night: none })
+}
+
+// In fast sap, little warmth reaches this lower needle, and the peak can come too late for an upper
+// needle that's thought to be 6 mm away.
+test "a measurement that was too faint to read can become a reading" {
+  rows =
+    log([plant("a")], [Stem { ..straight_stem(70.0), upper_mm: 7.8, lower_mm: 7.8 }], ["yes,yes"])
+  expect rows.any(row => row.faults == [Fault.lower_faint])
+  expect correct(rows).all(hour => hour.flow is not none and hour.faults.is_empty())
+}
+
+test "a correction leaves a broken wire or heater as a fault" {
+  stem = Stem { ..crooked, breaks: each(Part.all), breaks_after_hours: 19.5 }
+  rows = log([plant("a")], [stem], ["yes,yes"])
+  hours = correct(rows)
+  expect hours[0].zero_night is not none
+  expect hours.map(hour => hour.faults) == rows.map(row => row.faults)
+  expect hours[20..].all(hour => hour.flow is none and hour.faults.size == 1)
+}
+
+// Each sample is two bytes, so one needle's alone would take 318.
+test "a measurement is kept as a few numbers" {
+  warmth = log([plant("a")], [crooked], ["no,no"])[0].warmths[0]
+  expect bytes.memory_size(Entry { hour: 0, event: :measured(warmth) }) is some(..=64)
+}
