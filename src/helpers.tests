@@ -1,10 +1,12 @@
 // What the tests of several modules share.
+import ./history { Hour }
 import ./logbook { Row }
 import ./logger
 import ./plants { Plant }
 import ./rig { Rig }
 import ./simulation { Simulation }
 import ./stems { Stem }
+import ./tally { Flow }
 import ./weather { Day }
 
 pub fn is_near(actual: F64, expected: F64, tolerance: F64) -> Bool {
@@ -43,3 +45,22 @@ pub fn log(plants: [Plant], stems: [Stem], nights: [Str], charger_gain: F64 = 1.
 }
 
 pub fn rows_of(rows: [Row], plant: Size) -> List<Row> { rows.filter(row => row.plant == plant) }
+
+// A word for each hour. A number is a flow, by the peak if a p follows it and otherwise by the
+// ratio, and _ is an hour with no reading. A ! at the end adds a fault.
+pub fn hours_from(words: Str) -> List<Hour> {
+  words.words().map(word => {
+    reading = word.trim_suffix("!")
+    Hour {
+      flow: reading.trim_suffix("p").to_float().map(cm_per_hour => {
+        Flow {
+          cm_per_hour,
+          methods: if reading.ends_with("p") { :peak } else { :ratio },
+          readings: 1,
+        }
+      }),
+      faults: if word.ends_with("!") { [:upper_wire] } else { [] },
+      zero_night: none,
+    }
+  })
+}

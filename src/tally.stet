@@ -15,6 +15,10 @@ pub spec fn Methods.has(self, method: Method) -> Bool {
   }
 }
 
+pub fn Methods.union(self, other: Methods) -> Methods {
+  if self == other { self } else { :both }
+}
+
 // The mean of an hour's readings. There's no way to have the number without its methods.
 pub data Flow { cm_per_hour: F64, methods: Methods, readings: Int }
 
