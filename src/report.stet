@@ -57,20 +57,22 @@ fn cells_of(row: Row, plants: [Plant]) -> [Text; 9] {
   ]
 }
 
-pub fn hourly(rows: [Row], plants: [Plant]) -> Text {
-  // Whatever the plants are called, a CSV reader finds a line for each row, which names its method.
+fn as_csv<T, n>(items: [T], cells_for: fn(T) -> [Text; n]) -> Text {
+  require n > 0
+
+  // Whatever is in the cells, a CSV reader finds them again, on a line for each item.
   claim csv.rows(result, ',') returns lines
-    and lines.size == rows.size
-    and every at in 0..rows.size { shows(lines[at], rows[at], plants) }
+    and lines.size == items.size
+    and every at in 0..items.size { lines[at] == cells_for(items[at]) }
 
   var out = csv.Writer.for_programs(',', line_ending: :lf)
   spec var written = List<List<Text>>()
-  for at, row in rows {
-    invariant written.size == at and every k in 0..at { shows(written[k], rows[k], plants) }
+  for at, item in items {
+    invariant written.size == at and every k in 0..at { written[k] == cells_for(items[k]) }
     invariant csv.is_written_table(out.pending_text(), written, ',', false)
     invariant not out.escapes_formulas() and out.separator_byte() == ','
 
-    cells = cells_of(row, plants)
+    cells = cells_for(item)
     spec before = out.pending_text()
     out.write_row(cells)
     spec written = written + [cells]
@@ -80,4 +82,13 @@ pub fn hourly(rows: [Row], plants: [Plant]) -> Text {
 
   proof csv.written_table_reads_back(out.pending_text(), written, ',', false)
   out.take_text()
+}
+
+pub fn hourly(rows: [Row], plants: [Plant]) -> Text {
+  // Whatever the plants are called, a CSV reader finds a line for each row, which names its method.
+  claim csv.rows(result, ',') returns lines
+    and lines.size == rows.size
+    and every at in 0..rows.size { shows(lines[at], rows[at], plants) }
+
+  as_csv(rows, row => cells_of(row, plants))
 }
