@@ -1,9 +1,12 @@
-// sapflow PLANTS WEATHER
+// sapflow PLANTS WEATHER [--by hour|day]
 //
-// Reads the two files, wires the logger to a simulated rig, and prints each hour as it ends.
+// Reads the two files, wires the logger to a simulated rig, and prints each hour as it ends, or
+// each day once the run is over.
 import cli
 import io
 import system
+import ./daily
+import ./history { History }
 import ./logger
 import ./plants
 import ./report
@@ -15,14 +18,20 @@ import ./weather
 // Nothing heats a stem but the logger, whose claims say when it may.
 claim never uses Rig.fire except [logger.run]
 
-// Logs the sap flow of simulated coffee plants, and prints it hour by hour as CSV.
-data Options {
-  plants: cli.File,   // a CSV file with a row for each plant
-  weather: cli.File,  // a CSV file with a row for each day
-  seed: Int = 1,      // chooses the converter's noise
+table Grouping | header: Str {
+  hour         | report.hourly_header
+  day          | report.daily_header
 }
 
-Options is cli.Cli { plants as "PLANTS", weather as "WEATHER" }
+// Logs the sap flow of simulated coffee plants, and prints it as CSV.
+data Options {
+  plants: cli.File,            // a CSV file with a row for each plant
+  weather: cli.File,           // a CSV file with a row for each day
+  seed: Int = 1,               // chooses the converter's noise
+  grouping: Grouping = :hour,  // prints each hour's flow, or litres per day
+}
+
+Options is cli.Cli { plants as "PLANTS", weather as "WEATHER", grouping as "--by" }
 
 // The ways that a run can fail. Each one holds the message for the user.
 type Failure = bad_input(Text) | write_failed(Text)
@@ -46,9 +55,20 @@ fn run(options: Options) {
   days = weather.parse(weather_text) catch e { fail Failure.bad_input("{options.weather}: {e}") }
 
   io.with_stdout(print => {
-    print(report.hourly_header)
+    print(options.grouping.header)
+    var histories = List.filled(plot.size, History())
     with Rig = Simulation(plot, hidden, days, options.seed) {
-      logger.run(plot, days, rows => print(report.hourly(rows, plot)))
+      logger.run(plot, days, rows => {
+        match options.grouping {
+          :hour => print(report.hourly(rows, plot))
+          :day => for row in rows { histories[row.plant].add(row) }
+        }
+      })
+    }
+
+    if options.grouping is :hour { return }
+    for at, totals in daily.totals(histories, plot, days.size) {
+      print(report.by_day(days[at].date, totals, plot))
     }
   }) catch e {
     fail Failure.write_failed("the output is incomplete: {e.text()}")

@@ -5,7 +5,8 @@ const plants_header = "name,variety,sapwood_cm2,cooling_minutes,cap_joules,"
   + "noon_cm_per_hour,upper_mm,lower_mm,breaks,breaks_after_hours\n"
 
 const two_plants = plants_header + "a,Typica,10,15,20,20,6,6,,\nb,Geisha,8,15,20,20,6,6,upper,1.5\n"
-const one_day = "date,sun_percent,night_humid,night_windless\n2027-01-08,100,yes,yes\n"
+const days_header = "date,sun_percent,night_humid,night_windless\n"
+const one_day = days_header + "2027-01-08,100,yes,yes\n"
 
 fn with_tool(scene: fn()) {
   scenarios.run(main, autostart: false, files: [("plants", two_plants), ("days", one_day)], scene)
@@ -69,5 +70,176 @@ test "a reader that goes away ends the tool with 141" with scenarios {
     process = start_command("plants days")
     process.close_output()
     expect process.wait_for_exit(1m) == 141
+  })
+}
+
+fn expect_report(options: Str, plant_rows: Str, day_rows: Str, expected: Str) {
+  with_tool(() => {
+    write_file("plants", plants_header + plant_rows)
+    write_file("days", days_header + day_rows)
+    expect run_command("plants days {options}")
+      == CommandResult { exit_code: 0, stdout: "{expected}\n" }
+  })
+}
+
+const demo_plants = """
+  A1,Typica,11.5,15,20,28,6,6,,
+  A2,Typica,11.5,15,20,28,6.7,5.6,,
+  B1,Geisha,7.2,20,12,18,5.6,6.3,,
+  B2,Geisha,7.9,20,12,19,6,6.1,heater,52.5
+  C1,Robusta,16,15,20,70,6.2,5.9,,
+  C2,Robusta,14.8,15,20,64,5.8,6,upper,78.5
+  """
+
+const demo_days = """
+  2027-01-08,100,no,yes
+  2027-01-09,45,yes,yes
+  2027-01-10,100,yes,no
+  2027-01-11,85,yes,yes
+  """
+
+test "by day, the first still night corrects the days before it" with scenarios {
+  expect_report("--by day", demo_plants, demo_days, """
+    day,plant,variety,litres,method,hours_read,hours_filled,zero_night,faults
+    2027-01-08,A1,Typica,1.765,ratio,24,0,2027-01-09,
+    2027-01-08,A2,Typica,1.767,ratio,24,0,2027-01-09,
+    2027-01-08,B1,Geisha,0.709,ratio,24,0,2027-01-09,
+    2027-01-08,B2,Geisha,0.820,ratio,24,0,2027-01-09,
+    2027-01-08,C1,Robusta,6.177,ratio+peak,24,0,2027-01-09,
+    2027-01-08,C2,Robusta,5.224,ratio+peak,24,0,2027-01-09,
+    2027-01-09,A1,Typica,0.734,ratio,24,0,2027-01-09,
+    2027-01-09,A2,Typica,0.736,ratio,24,0,2027-01-09,
+    2027-01-09,B1,Geisha,0.298,ratio,24,0,2027-01-09,
+    2027-01-09,B2,Geisha,0.345,ratio,24,0,2027-01-09,
+    2027-01-09,C1,Robusta,2.560,ratio,24,0,2027-01-09,
+    2027-01-09,C2,Robusta,2.167,ratio,24,0,2027-01-09,
+    2027-01-10,A1,Typica,1.712,ratio,24,0,2027-01-09,
+    2027-01-10,A2,Typica,1.713,ratio,24,0,2027-01-09,
+    2027-01-10,B1,Geisha,0.689,ratio,24,0,2027-01-09,
+    2027-01-10,B2,Geisha,,,5,0,2027-01-09,heater_wire
+    2027-01-10,C1,Robusta,5.995,ratio+peak,24,0,2027-01-09,
+    2027-01-10,C2,Robusta,5.072,ratio+peak,24,0,2027-01-09,
+    2027-01-11,A1,Typica,1.387,ratio,24,0,2027-01-09,
+    2027-01-11,A2,Typica,1.391,ratio,24,0,2027-01-09,
+    2027-01-11,B1,Geisha,0.561,ratio,24,0,2027-01-09,
+    2027-01-11,B2,Geisha,,,0,0,2027-01-09,heater_wire
+    2027-01-11,C1,Robusta,4.861,ratio+peak,24,0,2027-01-09,
+    2027-01-11,C2,Robusta,,,7,0,2027-01-09,upper_wire
+    """)
+}
+
+test "by day, a probe that's too crooked or broken has no litres" with scenarios {
+  plant_rows = """
+    bent,Typica,10,15,20,36,6,7.5,,
+    far,Typica,10,15,20,20,6,9,,
+    early,Typica,10,15,20,20,6.5,6,lower,30
+    late,Typica,10,15,20,20,6,6,heater,94.9
+    """
+
+  day_rows = """
+    2027-01-08,100,no,no
+    2027-01-09,80,yes,yes
+    2027-01-10,60,yes,yes
+    2027-01-11,90,no,yes
+    """
+
+  expect_report("--by day", plant_rows, day_rows, """
+    day,plant,variety,litres,method,hours_read,hours_filled,zero_night,faults
+    2027-01-08,bent,Typica,2.067,ratio,24,0,2027-01-09,
+    2027-01-08,far,Typica,,,0,0,,too_crooked
+    2027-01-08,early,Typica,1.002,ratio,24,0,,
+    2027-01-08,late,Typica,1.141,ratio,24,0,2027-01-09,
+    2027-01-09,bent,Typica,1.468,ratio,24,0,2027-01-09,
+    2027-01-09,far,Typica,,,0,0,,too_crooked
+    2027-01-09,early,Typica,,,6,0,,lower_wire
+    2027-01-09,late,Typica,0.811,ratio,24,0,2027-01-09,
+    2027-01-10,bent,Typica,1.102,ratio,24,0,2027-01-09,
+    2027-01-10,far,Typica,,,0,0,,too_crooked
+    2027-01-10,early,Typica,,,0,0,,lower_wire
+    2027-01-10,late,Typica,0.607,ratio,24,0,2027-01-09,
+    2027-01-11,bent,Typica,1.798,ratio,24,0,2027-01-10,
+    2027-01-11,far,Typica,,,0,0,,too_crooked
+    2027-01-11,early,Typica,,,0,0,,lower_wire
+    2027-01-11,late,Typica,,,23,0,2027-01-10,heater_wire
+    """)
+}
+
+test "by day, short gaps are filled and long ones aren't" with scenarios {
+  plant_rows = """
+    r150,Robusta,16,150,20,200,6,6,,
+    t90,Typica,10,90,20,20,6.4,5.8,,
+    t200,Typica,10,200,20,20,6,6,,
+    t170,Typica,10,170,20,20,6,6,,
+    cut,Typica,10,90,20,20,6,6,upper,45
+    """
+
+  day_rows = """
+    2027-01-08,5,yes,yes
+    2027-01-09,100,no,no
+    """
+
+  expect_report("--by day --seed 7", plant_rows, day_rows, """
+    day,plant,variety,litres,method,hours_read,hours_filled,zero_night,faults
+    2027-01-08,r150,Robusta,1.012,ratio+peak,10,14,2027-01-08,
+    2027-01-08,t90,Typica,0.055,ratio,16,8,2027-01-08,
+    2027-01-08,t200,Typica,,,8,10,2027-01-08,
+    2027-01-08,t170,Typica,0.069,ratio,9,15,2027-01-08,
+    2027-01-08,cut,Typica,0.054,ratio,16,8,2027-01-08,
+    2027-01-09,r150,Robusta,18.323,ratio+peak,10,14,2027-01-08,
+    2027-01-09,t90,Typica,1.144,ratio,16,8,2027-01-08,
+    2027-01-09,t200,Typica,,,7,11,2027-01-08,
+    2027-01-09,t170,Typica,1.201,ratio,8,16,2027-01-08,
+    2027-01-09,cut,Typica,,,14,7,2027-01-08,upper_wire
+    """)
+}
+
+test "by hour, no earlier hour is corrected" with scenarios {
+  plant_rows = """
+    A2,Typica,11.5,15,20,28,6.7,5.6,,
+    """
+
+  day_rows = """
+    2027-01-08,100,yes,yes
+    """
+
+  expect_report("--by hour", plant_rows, day_rows, """
+    hour,plant,variety,grams_per_hour,cm_per_hour,method,readings,zero_night,faults
+    2027-01-08T06:00,A2,Typica,3.8,0.50,ratio,4,,
+    2027-01-08T07:00,A2,Typica,62.7,8.14,ratio,4,,
+    2027-01-08T08:00,A2,Typica,116.0,15.06,ratio,4,,
+    2027-01-08T09:00,A2,Typica,154.1,20.00,ratio,3,,
+    2027-01-08T10:00,A2,Typica,181.2,23.52,ratio,4,,
+    2027-01-08T11:00,A2,Typica,197.3,25.61,ratio,4,,
+    2027-01-08T12:00,A2,Typica,197.0,25.57,ratio,4,,
+    2027-01-08T13:00,A2,Typica,183.6,23.83,ratio,3,,
+    2027-01-08T14:00,A2,Typica,157.6,20.46,ratio,4,,
+    2027-01-08T15:00,A2,Typica,114.4,14.85,ratio,4,,
+    2027-01-08T16:00,A2,Typica,61.6,7.99,ratio,4,,
+    2027-01-08T17:00,A2,Typica,9.5,1.24,ratio,3,,
+    2027-01-08T18:00,A2,Typica,-20.4,-2.65,ratio,4,,
+    2027-01-08T19:00,A2,Typica,-20.5,-2.66,ratio,4,,
+    2027-01-08T20:00,A2,Typica,-20.1,-2.61,ratio,4,,
+    2027-01-08T21:00,A2,Typica,-20.2,-2.62,ratio,3,,
+    2027-01-08T22:00,A2,Typica,-20.6,-2.68,ratio,4,,
+    2027-01-08T23:00,A2,Typica,-20.4,-2.65,ratio,4,,
+    2027-01-09T00:00,A2,Typica,-20.2,-2.63,ratio,4,,
+    2027-01-09T01:00,A2,Typica,-20.4,-2.65,ratio,3,,
+    2027-01-09T02:00,A2,Typica,-20.6,-2.67,ratio,4,,
+    2027-01-09T03:00,A2,Typica,-20.4,-2.65,ratio,4,,
+    2027-01-09T04:00,A2,Typica,-20.1,-2.61,ratio,4,,
+    2027-01-09T05:00,A2,Typica,-0.2,-0.03,ratio,3,2027-01-08,
+    """)
+}
+
+test "the hourly log is the default" with scenarios {
+  with_tool(() => {
+    expect run_command("plants days --by hour") == run_command("plants days")
+  })
+}
+
+test "any other report is bad input" with scenarios {
+  with_tool(() => {
+    result = run_command("plants days --by {each("week", "Day", "d", "")}")
+    expect result.exit_code == 2 and result.stdout == "" and result.stderr.contains("--by")
   })
 }

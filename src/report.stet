@@ -1,5 +1,8 @@
 // Writes results as CSV.
 import csv
+import time
+import ./daily { Total }
+import ./fault { Fault }
 import ./logbook { Row }
 import ./plants { Plant }
 import ./tally { Methods }
@@ -7,11 +10,20 @@ import ./tally { Methods }
 pub const hourly_header =
   "hour,plant,variety,grams_per_hour,cm_per_hour,method,readings,zero_night,faults\n"
 
+pub const daily_header =
+  "day,plant,variety,litres,method,hours_read,hours_filled,zero_night,faults\n"
+
 // Noise on a still night would otherwise print as -0.0.
 fn rounded(value: F64, places: u8) -> Text {
   text = value.to_fixed(places)
   if text.to_float() == 0.0 { text.trim_prefix("-") } else { text }
 }
+
+fn date_cell(date: time.Date?) -> Text {
+  if date is some(known) { "{known}" } else { "" }
+}
+
+fn faults_cell(faults: [Fault]) -> Text { faults.map(fault => fault.name).join(" ") }
 
 // The words that README.md gives, which are spelled out here so as to check the labels.
 spec fn names_methods(cell: [u8], methods: Methods) -> Bool {
@@ -52,8 +64,8 @@ fn cells_of(row: Row, plants: [Plant]) -> [Text; 9] {
     row.flow.map(flow => rounded(flow.cm_per_hour, 2)) else "",
     row.flow?.methods.label else "",
     "{row.flow?.readings else 0}",
-    if row.zero_night is some(date) { "{date}" } else { "" },
-    row.faults.map(fault => fault.name).join(" "),
+    date_cell(row.zero_night),
+    faults_cell(row.faults),
   ]
 }
 
@@ -91,4 +103,23 @@ pub fn hourly(rows: [Row], plants: [Plant]) -> Text {
     and every at in 0..rows.size { shows(lines[at], rows[at], plants) }
 
   as_csv(rows, row => cells_of(row, plants))
+}
+
+fn total_cells(date: time.Date, total: Total, plants: [Plant]) -> [Text; 9] {
+  plant = plants[total.plant]
+  [
+    "{date}",
+    plant.name,
+    plant.variety,
+    total.water.map(water => rounded(water.litres, 3)) else "",
+    total.water?.methods.label else "",
+    "{total.hours_read}",
+    "{total.hours_filled}",
+    date_cell(total.zero_night),
+    faults_cell(total.faults),
+  ]
+}
+
+pub fn by_day(date: time.Date, totals: [Total], plants: [Plant]) -> Text {
+  as_csv(totals, total => total_cells(date, total, plants))
 }

@@ -1,6 +1,8 @@
 import ./helpers { plant }
 import ./tally { Flow }
 
+const new_year = time.Date.of(2027, 1, 1) else panic("it is a date")
+
 fn row_with(flow: Flow?) -> Row {
   Row { hour: "2027-01-01T06:00", plant: 0, flow, zero_night: none, faults: [] }
 }
@@ -22,4 +24,18 @@ test "an hour with no reading has its faults and no number" {
 
 test "a name can't break the table" {
   expect hourly([row_with(none)], [plant("a,b")]) == "2027-01-01T06:00,\"a,b\",Typica,,,,0,,\n"
+}
+
+test "litres have three decimals, and no sign if they round to nothing" {
+  (litres, cell) = each((-0.0004, "0.000"), (-0.0006, "-0.001"), (12.0, "12.000"))
+  total = Total {
+    plant: 0,
+    water: daily.Water { litres, methods: :peak },
+    hours_read: 23,
+    hours_filled: 1,
+    zero_night: none,
+    faults: [],
+  }
+
+  expect by_day(new_year, [total], [plant("a")]) == "2027-01-01,a,Typica,{cell},peak,23,1,,\n"
 }
