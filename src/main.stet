@@ -1,4 +1,4 @@
-// sapflow PLANTS WEATHER [--by hour|day]
+// sapflow PLANTS WEATHER [--by hour|day|variety]
 //
 // Reads the two files, wires the logger to a simulated rig, and prints each hour as it ends, or
 // each day once the run is over.
@@ -13,6 +13,7 @@ import ./report
 import ./rig { Rig }
 import ./simulation { Simulation }
 import ./stems
+import ./varieties
 import ./weather
 
 // Nothing heats a stem but the logger, whose claims say when it may.
@@ -21,6 +22,7 @@ claim never uses Rig.fire except [logger.run]
 table Grouping | header: Str {
   hour         | report.hourly_header
   day          | report.daily_header
+  variety      | report.variety_header
 }
 
 // Logs the sap flow of simulated coffee plants, and prints it as CSV.
@@ -28,7 +30,7 @@ data Options {
   plants: cli.File,            // a CSV file with a row for each plant
   weather: cli.File,           // a CSV file with a row for each day
   seed: Int = 1,               // chooses the converter's noise
-  grouping: Grouping = :hour,  // prints each hour's flow, or litres per day
+  grouping: Grouping = :hour,  // the hourly log, or litres per day by plant or variety
 }
 
 Options is cli.Cli { plants as "PLANTS", weather as "WEATHER", grouping as "--by" }
@@ -61,14 +63,18 @@ fn run(options: Options) {
       logger.run(plot, days, rows => {
         match options.grouping {
           :hour => print(report.hourly(rows, plot))
-          :day => for row in rows { histories[row.plant].add(row) }
+          :day | :variety => for row in rows { histories[row.plant].add(row) }
         }
       })
     }
 
     if options.grouping is :hour { return }
     for at, totals in daily.totals(histories, plot, days.size) {
-      print(report.by_day(days[at].date, totals, plot))
+      if options.grouping is :day {
+        print(report.by_day(days[at].date, totals, plot))
+      } else {
+        print(report.by_variety(days[at].date, varieties.summaries(totals, plot)))
+      }
     }
   }) catch e {
     fail Failure.write_failed("the output is incomplete: {e.text()}")

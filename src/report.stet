@@ -6,12 +6,16 @@ import ./fault { Fault }
 import ./logbook { Row }
 import ./plants { Plant }
 import ./tally { Methods }
+import ./varieties { Summary }
 
 pub const hourly_header =
   "hour,plant,variety,grams_per_hour,cm_per_hour,method,readings,zero_night,faults\n"
 
 pub const daily_header =
   "day,plant,variety,litres,method,hours_read,hours_filled,zero_night,faults\n"
+
+pub const variety_header =
+  "day,variety,mean_litres,standard_error,method,plants,unzeroed,left_out\n"
 
 // Noise on a still night would otherwise print as -0.0.
 fn rounded(value: F64, places: u8) -> Text {
@@ -122,4 +126,21 @@ fn total_cells(date: time.Date, total: Total, plants: [Plant]) -> [Text; 9] {
 
 pub fn by_day(date: time.Date, totals: [Total], plants: [Plant]) -> Text {
   as_csv(totals, total => total_cells(date, total, plants))
+}
+
+fn summary_cells(date: time.Date, summary: Summary) -> [Text; 8] {
+  [
+    "{date}",
+    summary.variety,
+    summary.mean.map(mean => rounded(mean.litres, 3)) else "",
+    summary.standard_error.map(error => rounded(error, 3)) else "",
+    summary.mean?.methods.label else "",
+    "{summary.plants}",
+    "{summary.unzeroed}",
+    "{summary.left_out}",
+  ]
+}
+
+pub fn by_variety(date: time.Date, summaries: [Summary]) -> Text {
+  as_csv(summaries, summary => summary_cells(date, summary))
 }

@@ -1,0 +1,45 @@
+// Sums up a day's totals by variety.
+import ./daily { Total, Water }
+import ./plants { Plant }
+
+// One variety's day. Only the plants that have litres are counted.
+pub data Summary {
+  variety: Text,
+  mean: Water?,
+  standard_error: F64?,
+  plants: Size,
+  unzeroed: Size,
+  left_out: Size,
+}
+
+fn mean_of(counted: [Water]) -> Water? {
+  var methods = (try counted.first()).methods
+  for water in counted { methods = methods.union(water.methods) }
+  Water { litres: counted.sum(water => water.litres) / F64(counted.size), methods }
+}
+
+fn standard_error_of(counted: [Water]) -> F64? {
+  if counted.size < 2 { return none }
+  mean = try mean_of(counted)
+  squares = counted.sum(water => (water.litres - mean.litres).powi(2))
+  (squares / F64(counted.size - 1)).sqrt() / F64(counted.size).sqrt()
+}
+
+fn summary_of(variety: Str, totals: [Total]) -> Summary {
+  counted = totals.filter_map(total => total.water)
+  Summary {
+    variety,
+    mean: mean_of(counted),
+    standard_error: standard_error_of(counted),
+    plants: counted.size,
+    unzeroed: totals.count(total => total.water is not none and total.zero_night is none),
+    left_out: totals.size - counted.size,
+  }
+}
+
+// The varieties are in the order in which they first appear.
+pub fn summaries(totals: [Total], plants: [Plant]) -> List<Summary> {
+  totals
+    .group_by(total => plants[total.plant].variety)
+    .map((variety, own) => summary_of(variety, own))
+}
