@@ -1,5 +1,8 @@
 // These tests run the real main on a simulated machine.
+import random
 import server/scenarios { CommandResult, run_command, start_command, write_file }
+import ./helpers { log, sunny_days }
+import ./model
 
 const plants_header = "name,variety,sapwood_cm2,cooling_minutes,cap_joules,"
   + "noon_cm_per_hour,upper_mm,lower_mm,breaks,breaks_after_hours\n"
@@ -287,5 +290,46 @@ test "any other report is bad input" with scenarios {
   with_tool(() => {
     result = run_command("plants days --by {each("week", "Day", "d", "")}")
     expect result.exit_code == 2 and result.stdout == "" and result.stderr.contains("--by")
+  })
+}
+
+// Many of these are weak, too crooked, slow to cool or bound to break.
+fn random_plant_rows(seed: Int) -> Text {
+  var rng = random.new(seed), text = ""
+  for at in 0..60 {
+    variety = ["Typica", "typica", "Geisha", "", "rare{at}"][rng.below(5)]
+    cooling = [15, rng.between(55, 200), rng.between(55, 200), rng.between(200, 1500)][rng.below(4)]
+    cap = [rng.between(3, 8), 12, 20][rng.below(3)]
+    speed = 300.0 * rng.float().powi(3)
+    (upper, lower) = (3.8 + 4.4 * rng.float(), 3.8 + 4.4 * rng.float())
+    part = ["upper", "lower", "heater"][rng.below(3)]
+    breaks = if rng.below(4) == 0 { "{part},{96.0 * rng.float()}" } else { "," }
+    text.add(
+      "p{at},{variety},{rng.between(1, 30)},{cooling},{cap},{speed},{upper},{lower},{breaks}\n"
+    )
+  }
+
+  text
+}
+
+// The model starts from a run of its own, so a report that changed a pulse would differ from it.
+test "the reports by day and by variety agree with a plain model" with scenarios {
+  set_time_limit(120s)
+  (seed, nights) = each(
+    (1, ["no,no", "yes,yes", "yes,yes", "no,no"]),
+    (2, ["yes,yes", "yes,yes", "no,yes", "yes,yes"]),
+    (3, ["yes,no", "no,yes", "no,no", "yes,yes"]),
+    (4, ["yes,no", "no,yes", "no,no", "no,no"]),
+  )
+
+  text = plants_header + random_plant_rows(seed)
+  (plot, days) = (plants.parse(text), sunny_days(nights))
+  (by_day, by_variety) = model.reports(log(plot, stems.parse(text), nights), plot, days)
+  day_rows = List.filled_by(days.size, at => "{days[at].date},100,{nights[at]}\n")
+  with_tool(() => {
+    write_file("plants", text)
+    write_file("days", days_header + day_rows.join(""))
+    expect run_command("plants days --by day").stdout == report.daily_header + by_day
+    expect run_command("plants days --by variety").stdout == report.variety_header + by_variety
   })
 }

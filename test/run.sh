@@ -37,6 +37,26 @@ awk -F, '
     }
   }' out.csv
 
+# By day, the first night corrects the first day too, so both days' litres are near the truth. The
+# last 39 plants aren't read until just after 07:00, so their first hour is a copy of that reading.
+"$PROGRAM" plants.csv weather.csv --by day > days.csv
+awk -F, '
+  NR > 1 {
+    i = substr($2, 2) + 0
+    filled = $1 == "2027-01-08" && i >= 900 - 39
+    expected = (5 + i % 120) * (24 / 3.14159 + filled * sin(3.14159 / 12))
+    carried = $4 * 1000 / (10 * 2.8 / 4.18)
+    is_near = (carried - expected) ^ 2 <= (1.5 + 0.02 * expected) ^ 2
+    if (!is_near || $6 != 24 - filled || $7 != filled || $8 != "2027-01-08") {
+      print "expected " expected " cm in: " $0
+      failed = 1
+    }
+  }
+  END { exit failed || NR != 1 + 2 * 900 }' days.csv
+
+"$PROGRAM" plants.csv weather.csv --by variety > varieties.csv
+test "$(grep -c '^2027-01-0[89],Typica,.*,ratio+peak,900,0,0$' varieties.csv)" = 2
+
 code=0
 "$PROGRAM" missing weather.csv 2> err || code=$?
 test "$code" = 2
@@ -44,8 +64,10 @@ grep -q 'no such file or folder' err
 
 # A log that couldn't be written doesn't pass for a finished one.
 if [ -c /dev/full ]; then
-  code=0
-  "$PROGRAM" plants.csv weather.csv > /dev/full 2> err || code=$?
-  test "$code" = 3
-  grep -q 'the output is incomplete' err
+  for options in "" "--by day" "--by variety"; do
+    code=0
+    "$PROGRAM" plants.csv weather.csv $options > /dev/full 2> err || code=$?
+    test "$code" = 3
+    grep -q 'the output is incomplete' err
+  done
 fi

@@ -1,0 +1,128 @@
+// The reports by day and by variety, worked out slowly from the ticket's words and the hourly rows.
+// It shares only the logger and the probe with the real code.
+import ./logbook { Row }
+import ./plants { Plant }
+import ./probe { Probe }
+import ./weather { Day }
+
+// An hour's grams or a day's litres, and the names of the methods behind them.
+type Amount { value: F64, methods: List<Text> }
+
+type ModelHour { grams: Amount?, faults: List<Text>, zero_night: Text, is_filled: Bool = false }
+type ModelDay { litres: Amount?, is_unzeroed: Bool, line: Text }
+
+// `rows` are one plant's. The finding that applies is the last before the hour, or else the first.
+fn corrected_hour(rows: [Row], at: Size, plant: Plant) -> ModelHour {
+  var probe = Probe()
+  if rows.filter_map(row => row.finding).first() is some(first) { probe.apply(first.value) }
+  for finding in rows[..at].filter_map(row => row.finding) { probe.apply(finding.value) }
+
+  var faults: List<Text> = rows[at].faults.map(fault => "{fault}")
+  faults.retain(name => name.ends_with("_wire") or name.ends_with("charged"))
+  var speeds = List<F64>(), methods = List<Text>()
+  for warmth in rows[at].warmths {
+    reading = probe.read(warmth) catch fault {
+      faults.push(fault.name)
+      continue
+    }
+
+    speeds.push(reading.cm_per_hour)
+    methods.push(reading.method.name)
+  }
+
+  value = speeds.sum() / F64(speeds.size) * plant.sapwood_cm2 * 2.8 / 4.18
+  ModelHour {
+    grams: if speeds.is_empty() { none } else { Amount { value, methods } },
+    faults,
+    zero_night: probe.zero.map(zero => "{zero.night.date}") else "",
+  }
+}
+
+fn with_gaps_filled(hours: [ModelHour]) -> List<ModelHour> {
+  var filled = copy hours, from = 0
+  for stretch in hours.chunks_by(hour => hour.grams is none) {
+    to = from + stretch.size
+    if stretch[0].grams is none
+        and stretch.size <= 2
+        and stretch.all(hour => hour.faults.is_empty()) {
+      earlier = hours[if from == 0 { to } else { from - 1 }].grams else panic("it was read")
+      later = hours[if to == hours.size { from - 1 } else { to }].grams else panic("it was read")
+      for at in from..to {
+        weighted = earlier.value * F64(to - at) + later.value * F64(at - from + 1)
+        filled[at].grams = Amount {
+          value: weighted / F64(stretch.size + 1),
+          methods: earlier.methods + later.methods,
+        }
+
+        filled[at].is_filled = true
+      }
+    }
+
+    from = to
+  }
+
+  filled
+}
+
+fn divided_sum(amounts: [Amount], divisor: Int) -> Amount {
+  Amount {
+    value: amounts.sum(amount => amount.value) / F64(divisor),
+    methods: amounts.flat_map(amount => amount.methods),
+  }
+}
+
+fn number_cell(value: F64?) -> Text {
+  text = value.map(known => known.to_fixed(3)) else ""
+  if text == "-0.000" { "0.000" } else { text }
+}
+
+fn method_cell(amount: Amount?) -> Text {
+  known = amount else return ""
+  ["ratio", "peak"].filter(name => known.methods.has(name)).join("+")
+}
+
+fn model_day(hours: [ModelHour], day: Day, plant: Plant) -> ModelDay {
+  grams = hours.filter_map(hour => hour.grams)
+  litres: Amount? = if grams.size == 24 { divided_sum(grams, 1000) } else { none }
+  filled = hours.count(hour => hour.is_filled)
+  faults = Set.of(hours.flat_map(hour => hour.faults)).keys().sorted().join(" ")
+  line =
+    "{day.date},{plant.name},{plant.variety},{number_cell(litres?.value)},{method_cell(litres)},"
+      + "{grams.size - filled},{filled},{hours[0].zero_night},{faults}\n"
+  ModelDay { litres, is_unzeroed: hours[0].zero_night == "", line }
+}
+
+fn variety_line(day: Day, variety: Str, own: [ModelDay]) -> Text {
+  counted = own.filter_map(total => total.litres)
+  n = F64(counted.size)
+  mean: Amount? = if counted.is_empty() { none } else { divided_sum(counted, counted.size) }
+
+  // The variance is also half the mean squared difference between two different plants.
+  differences = counted.sum(a => counted.sum(b => (a.value - b.value).powi(2)))
+  error: F64? = if n < 2.0 { none } else { (differences / (2.0 * n * (n - 1.0)) / n).sqrt() }
+  unzeroed = own.count(total => total.litres is not none and total.is_unzeroed)
+  "{day.date},{variety},{number_cell(mean?.value)},{number_cell(error)},{method_cell(mean)},"
+    + "{counted.size},{unzeroed},{own.size - counted.size}\n"
+}
+
+// The two reports, without their headers. No name or variety may need quotes.
+pub fn reports(rows: [Row], plants: [Plant], days: [Day]) -> (Text, Text) {
+  hours = List.filled_by(plants.size, plant => {
+    own = rows.filter(row => row.plant == plant)
+    with_gaps_filled(List.filled_by(own.size, at => corrected_hour(own, at, plants[plant])))
+  })
+
+  var by_day = "", by_variety = ""
+  for number, day in days {
+    var groups = Map<Text, List<ModelDay>>()
+    for at, plant in plants {
+      total = model_day(hours[at][number * 24..(number + 1) * 24], day, plant)
+      by_day.add(total.line)
+      groups.get_or_insert(plant.variety, []).push(total)
+    }
+
+    for variety, own in groups { by_variety.add(variety_line(day, variety, own)) }
+  }
+
+  (by_day, by_variety)
+}
