@@ -5,7 +5,7 @@ import ./fault { Fault, depends_on_zero }
 import ./logbook { Row }
 import ./probe { Finding, Probe }
 import ./tally { Flow, Tally }
-import ./velocity { Warmth }
+import ./velocity { Method, Warmth }
 
 // One plant's hour, after correction.
 pub data Hour { flow: Flow?, faults: List<Fault>, zero_night: time.Date? }
@@ -15,11 +15,25 @@ type Entry { hour: Size, event: Event }
 
 // An hour in which nothing happened has no entry, so on a crowded rig, memory goes by the pulses.
 pub type History { entries: List<Entry> = [], hours: Size = 0 }
+  claim every entry in @entries { entry.hour < @hours }
+  claim every later in 0..@entries.size {
+    every earlier in 0..later { @entries[earlier].hour <= @entries[later].hour }
+  }
 
 pub fn History.new() -> History { History {} }
 
 // Call this with the plant's row for each hour of the run, in order.
 pub fn History.add(edit self, row: Row) {
+  claim @hours == old @hours + 1 and identical(@entries[..old @entries.size], old @entries)
+
+  // The rig's own faults are spelled out here, so as to check `depends_on_zero`.
+  claim every fault in row.faults {
+    fault is not (:upper_wire | :lower_wire | :heater_wire | :overcharged | :undercharged)
+      or any entry in @entries {
+        entry.hour == old @hours and entry.event is :failed(kept) and kept == fault
+      }
+  }
+
   hour = @hours
   for warmth in row.warmths { @entries.push(Entry { hour, event: :measured(warmth) }) }
   for fault in row.faults {
@@ -32,6 +46,8 @@ pub fn History.add(edit self, row: Row) {
 
 // The probe as its first still night left it, or a straight one if it had no such night.
 fn History.first_probe(self) -> Probe {
+  claim identical(result, Probe()) or any entry in @entries { entry.event is :found(_) }
+
   var probe = Probe()
   for entry in @entries {
     if entry.event is :found(finding) {
@@ -45,6 +61,17 @@ fn History.first_probe(self) -> Probe {
 
 // Reads one hour's entries, and leaves the probe ready for the next hour's.
 fn read_hour(entries: [Entry], edit probe: Probe) -> Hour {
+  // It names the methods of its readings and no others, and has all of its faults.
+  claim every method: Method {
+    (result.flow is some(flow) and flow.methods.has(method))
+      == any Probe.read returned reading { reading.method == method }
+  }
+
+  claim every Probe.read failed fault { result.faults.has(fault) }
+  claim every entry in entries {
+    if entry.event is :failed(fault) { result.faults.has(fault) }
+  }
+
   zero_night = probe.zero?.night.date
   var tally = Tally()
   for entry in entries {
@@ -60,11 +87,28 @@ fn read_hour(entries: [Entry], edit probe: Probe) -> Hour {
 
 // Gives every hour of the run, as if the first still night's finding had been there from the start.
 pub fn History.corrected(self) -> List<Hour> {
-  var probe = @first_probe(), hours = List<Hour>(), rest = @entries[..]
+  // Without a finding, which only a still night can give, every measurement is read as straight.
+  claim before Probe.read(probe, _) {
+    identical(probe, Probe()) or any entry in @entries { entry.event is :found(_) }
+  }
+
+  // A correction never hides a broken wire or heater, which would let its hour be filled.
+  claim result.size == @hours and every entry in @entries {
+    if entry.event is :failed(fault) { result[entry.hour].faults.has(fault) }
+  }
+
+  var probe = @first_probe(), hours = List<Hour>(), from = 0
   for hour in 0..@hours {
-    count = rest.find_where(entry => entry.hour != hour) else rest.size
-    hours.push(read_hour(rest[..count], edit probe))
-    rest = rest[count..]
+    invariant hours.size == hour and 0 <= from <= @entries.size
+    invariant every at, entry in @entries { (at < from) == (entry.hour < hour) }
+    invariant every entry in @entries[..from] {
+      if entry.event is :failed(fault) { hours[entry.hour].faults.has(fault) }
+    }
+
+    var to = from
+    while to < @entries.size and @entries[to].hour == hour { to += 1 }
+    hours.push(read_hour(@entries[from..to], edit probe))
+    from = to
   }
 
   hours

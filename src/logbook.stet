@@ -1,4 +1,4 @@
-// What's known about each plant: its probe's zero, and this hour's readings and faults.
+// What's known about each plant: its probe's zero, and this hour's warmths, readings and faults.
 import time
 import ./fault { Fault }
 import ./probe { Finding, Probe, Taken }
@@ -24,7 +24,7 @@ pub spec fn Row.names(self, method: Method) -> Bool {
 pub type Logbook {
   pub readonly probes: List<Probe>,
   pub readonly tallies: List<Tally>,
-  warmths: List<List<Warmth>>,
+  pub readonly warmths: List<List<Warmth>>,
 }
   claim @probes.size == @tallies.size and @warmths.size == @tallies.size
 
@@ -40,12 +40,14 @@ pub spec fn Logbook.differs_only_at(self, before: Logbook, plant: Size) -> Bool 
   @probes.size == before.probes.size and every other in 0..@probes.size {
     other == plant
       or (identical(@probes[other], before.probes[other])
-        and identical(@tallies[other], before.tallies[other]))
+        and identical(@tallies[other], before.tallies[other])
+        and identical(@warmths[other], before.warmths[other]))
   }
 }
 
 pub spec fn Logbook.is_blank(self) -> Bool {
-  every tally in @tallies { identical(tally, Tally()) }
+  (every tally in @tallies { identical(tally, Tally()) })
+    and every own in @warmths { own.is_empty() }
 }
 
 pub spec fn Logbook.has_zeros_of(self, before: Logbook) -> Bool {
@@ -61,6 +63,7 @@ pub spec fn Logbook.holds_only_tonight(self, day: Day, hour: Int) -> Bool {
 pub fn Logbook.record(edit self, plant: Size, warmth: Warmth, taken: Taken) -> ignorable Reading {
   claim @differs_only_at(old self, plant)
   claim if fails { identical(@tallies, old @tallies) }
+  claim identical(@warmths[plant], (old @warmths)[plant] + [warmth])
 
   // The reading is the one that this plant's own probe gives.
   claim if (old @probes)[plant].read(warmth) returns reading {
@@ -88,6 +91,7 @@ spec fn Row.is_from(self, book: Logbook, plant: Int) -> Bool {
     and @plant == plant
     and identical(@flow, book.tallies[plant].flow())
     and @faults == book.tallies[plant].faults
+    and identical(@warmths, book.warmths[plant])
     and @zero_night == book.probes[plant].zero?.night.date
 }
 
@@ -105,12 +109,20 @@ pub fn Logbook.end_hour(edit self, day: Day, hour: Int) -> List<Row> {
   rows.reserve(@tallies.size)
   for plant in 0..@tallies.size {
     invariant @probes.size == old @probes.size and @tallies.size == old @tallies.size
+    invariant @warmths.size == @tallies.size
     invariant every later in plant..@probes.size { identical(@probes[later], (old @probes)[later]) }
     invariant every later in plant..@tallies.size {
       identical(@tallies[later], (old @tallies)[later])
     }
 
-    invariant every done in 0..plant { identical(@tallies[done], Tally()) }
+    invariant every later in plant..@warmths.size {
+      identical(@warmths[later], (old @warmths)[later])
+    }
+
+    invariant every done in 0..plant {
+      identical(@tallies[done], Tally()) and @warmths[done].is_empty()
+    }
+
     invariant every done in 0..plant { @probes[done].has_zero_from((old @probes)[done], day, hour) }
     invariant rows.size == plant
     invariant every done, row in rows { row.is_from(old self, done) and row.hour == name }

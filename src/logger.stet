@@ -127,6 +127,7 @@ fn Logger.serve(edit self, plants: [Plant], day: Day, now: Int, slot: Size) {
       and @lanes[slot] is none
       and @book.tallies[lane.plant].has_readings_of((old @book).tallies[lane.plant])
       and identical(@book.probes, old @book.probes)
+      and identical(@book.warmths, old @book.warmths)
   }
 
   // Whatever happens, other plants' results and measurements are left alone.

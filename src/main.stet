@@ -19,6 +19,9 @@ import ./weather
 // Nothing heats a stem but the logger, whose claims say when it may.
 claim never uses Rig.fire except [logger.run]
 
+// No report touches the rig, so none can change a pulse.
+claim never uses Rig except [logger.Logger.log_hour]
+
 table Grouping | header: Str {
   hour         | report.hourly_header
   day          | report.daily_header
@@ -46,6 +49,28 @@ fn run(options: Options) {
   // The rows that are written out are the ones that the logger has just made.
   claim before report.hourly(rows) {
     last logger.Logger.log_hour returned logged and identical(rows, logged)
+  }
+
+  claim before History.add(_, row) {
+    last logger.Logger.log_hour returned logged and any own in logged { identical(row, own) }
+  }
+
+  // Whatever the report, the logger and the rig get the files and the seed as they were given.
+  claim before logger.run(plot, days) {
+    last plants.parse returned parsed
+      and identical(plot, parsed)
+      and last weather.parse returned forecast
+      and identical(days, forecast)
+  }
+
+  claim before Simulation.new(plot, hidden, days, seed) {
+    last plants.parse returned parsed
+      and identical(plot, parsed)
+      and last stems.parse returned parsed_stems
+      and identical(hidden, parsed_stems)
+      and last weather.parse returned forecast
+      and identical(days, forecast)
+      and seed == options.seed
   }
 
   plants_text = read_text(options.plants)

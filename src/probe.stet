@@ -123,6 +123,8 @@ pub fn Probe.end_hour(edit self, day: Day, hour: Int) -> ignorable Finding? {
   claim if not is_humid_and_windless(day) { identical(self, old self) }
   claim @has_zero_from(old self, day, hour)
 
+  claim if result is some(finding) { finding.night == day and 6 + hour + 1 == 24 + 5 }
+
   // Nothing is carried over to the next night.
   claim if (old self).holds_only_tonight(day, hour) { @holds_only_tonight(day, hour + 1) }
 

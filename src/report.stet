@@ -1,7 +1,7 @@
 // Writes results as CSV.
 import csv
 import time
-import ./daily { Total }
+import ./daily { Total, Water }
 import ./fault { Fault }
 import ./logbook { Row }
 import ./plants { Plant }
@@ -109,7 +109,25 @@ pub fn hourly(rows: [Row], plants: [Plant]) -> Text {
   as_csv(rows, row => cells_of(row, plants))
 }
 
+// Whether the two cells are these litres and their methods, or are both empty if there are none.
+spec fn shows_water(litres: [u8], method: [u8], water: Water?) -> Bool {
+  if water is some(known) {
+    litres == rounded(known.litres, 3) and names_methods(method, known.methods)
+  } else {
+    litres == "" and method == ""
+  }
+}
+
+spec fn shows_total(cells: [Text], total: Total, plants: [Plant]) -> Bool {
+  cells.size == 9
+    and total.plant < plants.size
+    and cells[1] == plants[total.plant].name
+    and shows_water(cells[3], cells[4], total.water)
+}
+
 fn total_cells(date: time.Date, total: Total, plants: [Plant]) -> [Text; 9] {
+  claim shows_total(result, total, plants)
+
   plant = plants[total.plant]
   [
     "{date}",
@@ -125,6 +143,10 @@ fn total_cells(date: time.Date, total: Total, plants: [Plant]) -> [Text; 9] {
 }
 
 pub fn by_day(date: time.Date, totals: [Total], plants: [Plant]) -> Text {
+  claim csv.rows(result, ',') returns lines
+    and lines.size == totals.size
+    and every at in 0..totals.size { shows_total(lines[at], totals[at], plants) }
+
   as_csv(totals, total => total_cells(date, total, plants))
 }
 
@@ -142,5 +164,13 @@ fn summary_cells(date: time.Date, summary: Summary) -> [Text; 8] {
 }
 
 pub fn by_variety(date: time.Date, summaries: [Summary]) -> Text {
+  claim csv.rows(result, ',') returns lines
+    and lines.size == summaries.size
+    and every at, line in lines {
+      line.size == 8
+        and line[1] == summaries[at].variety
+        and shows_water(line[2], line[4], summaries[at].mean)
+    }
+
   as_csv(summaries, summary => summary_cells(date, summary))
 }

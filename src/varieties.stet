@@ -1,6 +1,7 @@
 // Sums up a day's totals by variety.
 import ./daily { Total, Water }
 import ./plants { Plant }
+import ./velocity { Method }
 
 // One variety's day. Only the plants that have litres are counted.
 pub data Summary {
@@ -13,6 +14,12 @@ pub data Summary {
 }
 
 fn mean_of(counted: [Water]) -> Water? {
+  claim if result is some(mean) {
+    every method: Method {
+      mean.methods.has(method) == any water in counted { water.methods.has(method) }
+    }
+  }
+
   var methods = (try counted.first()).methods
   for water in counted { methods = methods.union(water.methods) }
   Water { litres: counted.sum(water => water.litres) / F64(counted.size), methods }
@@ -26,6 +33,20 @@ fn standard_error_of(counted: [Water]) -> F64? {
 }
 
 fn summary_of(variety: Str, totals: [Total]) -> Summary {
+  claim result.variety == variety
+  claim result.plants == totals.count(total => total.water is not none)
+  claim result.plants + result.left_out == totals.size and result.unzeroed <= result.plants
+  claim (result.mean is none) == (result.plants == 0)
+  claim (result.standard_error is none) == (result.plants < 2)
+
+  // The mean names the methods of the plants that are counted, and no others.
+  claim if result.mean is some(mean) {
+    every method: Method {
+      mean.methods.has(method)
+        == any total in totals { total.water is some(water) and water.methods.has(method) }
+    }
+  }
+
   counted = totals.filter_map(total => total.water)
   Summary {
     variety,
