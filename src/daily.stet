@@ -40,7 +40,6 @@ fn water_of(hours: [Hour], day: Size, plant: Plant) -> Water? {
 
   var grams = 0.0, methods: Methods? = none
   for at in day * 24..day * 24 + 24 {
-    invariant every done in day * 24..at { estimate(hours, done) is not none }
     invariant (methods is none) == (at == day * 24)
     invariant if methods is some(so_far) {
       every method: Method {
