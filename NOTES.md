@@ -1,7 +1,9 @@
 # Notes
 
 ## Open questions about the spec
-None.
+- **Should a day that's mostly filled still have litres?** Here it does, as the rule for gaps says.
+  But with two to three hours of cooling, a dull day between sunny ones was up to 68% off, which
+  strains rule 6. Only `hours_filled` shows it, and the report by variety has no such column.
 
 ## Rules that must always hold
 1. A stem is never heated again before its cooling time has passed.
