@@ -1,9 +1,10 @@
 # Notes
 
 ## Open questions about the spec
-- **Should a day that's mostly filled still have litres?** Here it does, as the rule for gaps says.
-  But with two to three hours of cooling, a dull day between sunny ones was up to 68% off, which
-  strains rule 6. Only `hours_filled` shows it, and the report by variety has no such column.
+- **What should `--zero-night` do with a night that isn't marked humid and windless?** The ticket
+  has every probe take its zero from the chosen night, but rule 4 forbids that for such a night.
+  Here it's bad input. The other way to keep rule 4 is to run with every probe taken to be straight,
+  which would print a whole trial of uncorrected flows for someone who had asked for a calibration.
 
 ## Rules that must always hold
 1. A stem is never heated again before its cooling time has passed.
@@ -11,10 +12,13 @@
 3. Every result names the method used, and every total names its methods.
 4. Only nights marked humid and windless may change a probe's zero, or correct a total.
 5. A broken wire or heater shows up as a fault, and never as a flow or another plant's trouble.
-6. The flow that's printed is close to what the plant drank, however the day warms or cools.
+6. The flow that's printed is close to what the plant drank, however the day warms or cools. For
+   a day with filled hours, the limit is README.md's account of what filling costs.
 7. A measurement keeps only a few running sums, and never its samples.
 8. A day's litres cover all 24 hours or are left empty, and an hour with a fault is never filled.
 9. The choice of report never changes a pulse.
+10. With `--zero-night`, no other night changes a zero or corrects a total.
+11. The choice of night never changes a pulse.
 
 ## Other rules
 - A night's marks cover 22:00 to 05:00, and it has the date of the evening on which it starts.
@@ -60,9 +64,19 @@
 - After that, a gap is a whole stretch of a plant's hours with no reading, and may cross days. It's
   filled only if it's one or two hours long and none of them has a fault. Its hours lie evenly on a
   line between the hours on either side, or at the run's start or end, copy their one neighbor.
+- A day that's mostly filled keeps its litres.
 - An hour with both a reading and a fault counts as read, so a gap can be filled from it.
 - A day's `method` covers the hours that its gaps were filled from, even another day's.
 - A day's `zero_night` is that of its first hour, after correction.
 - A variety's mean, standard error and method cover just its plants that have litres that day. A
   blank variety is a variety too.
 - Litres and errors are rounded only when they're printed, to three decimals, and never to `-0.000`.
+
+## Rules of `--zero-night DATE`
+- DATE names the night that starts on its evening. Above, "a still night" then means that one alone:
+  no other gives a zero, finds a probe `too_crooked` or lets one recover.
+- In the hourly log, probes are taken to be straight until it ends at 05:00, and what it found then
+  holds to the end of the run. By day and by variety, what it found applies to the whole run.
+- A probe with no measurement in it is taken to be straight throughout, with `zero_night` empty.
+- It's bad input if DATE isn't a date, has no row in the weather file, or has a night that isn't
+  marked both humid and windless.
