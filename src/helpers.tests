@@ -1,4 +1,5 @@
 // What the tests of several modules share.
+import time
 import ./history { Hour }
 import ./logbook { Row }
 import ./logger
@@ -36,11 +37,20 @@ pub fn sunny_days(nights: [Str]) -> List<Day> {
 }
 
 // The hourly rows of a simulated run on those days.
-pub fn log(plants: [Plant], stems: [Stem], nights: [Str], charger_gain: F64 = 1.0) -> List<Row> {
+pub fn log(
+  plants: [Plant],
+  stems: [Stem],
+  nights: [Str],
+  charger_gain: F64 = 1.0,
+  chosen_night: time.Date? = none,
+) -> List<Row> {
   days = sunny_days(nights)
   var simulation = Simulation(plants, stems, days, 1), rows = List<Row>()
   simulation.charger_gain = charger_gain
-  with Rig = edit simulation { logger.run(plants, days, hour => rows.extend(hour)) }
+  with Rig = edit simulation {
+    logger.run(plants, days, chosen_night, hour => rows.extend(hour))
+  }
+
   rows
 }
 

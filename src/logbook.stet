@@ -25,14 +25,16 @@ pub type Logbook {
   pub readonly probes: List<Probe>,
   pub readonly tallies: List<Tally>,
   pub readonly warmths: List<List<Warmth>>,
+  pub readonly chosen_night: time.Date?,  // If there is one, no other night gives a zero.
 }
   claim @probes.size == @tallies.size and @warmths.size == @tallies.size
 
-pub fn Logbook.new(count: Size) -> Logbook {
+pub fn Logbook.new(count: Size, chosen_night: time.Date?) -> Logbook {
   Logbook {
     probes: List.filled(count, Probe()),
     tallies: List.filled(count, Tally()),
     warmths: List.filled(count, []),
+    chosen_night,
   }
 }
 
@@ -73,7 +75,10 @@ pub fn Logbook.record(edit self, plant: Size, warmth: Warmth, taken: Taken) -> i
   claim if (old @probes)[plant].read(warmth) fails { fails }
 
   @warmths[plant].push(warmth)
-  @probes[plant].observe(warmth, taken)
+  if @chosen_night is none or @chosen_night == taken.day.date {
+    @probes[plant].observe(warmth, taken)
+  }
+
   reading = @probes[plant].read(warmth)
   @tallies[plant].add(reading)
   reading

@@ -3,6 +3,7 @@
 // Each second is cut into 40 slots of 25 ms, and a measurement has the same slot, its lane, in each
 // of its 160 seconds. That's time for two conversions, so its samples fall whole seconds from its
 // pulse. The lanes start 4 seconds apart, which gives each the capacitor to itself.
+import time
 import ./heaters { Heaters, is_within_cap }
 import ./lane { Lane }
 import ./logbook { Logbook, Row }
@@ -32,14 +33,14 @@ type Logger {
   book: Logbook,
 }
 
-fn Logger.new(count: Size) -> Logger {
+fn Logger.new(count: Size, chosen_night: time.Date?) -> Logger {
   claim result.queue.all_distinct(waiting => waiting.plant)
 
   Logger {
     heaters: Heaters(count),
     queue: List.filled_by(count, plant => Waiting { ready: 0, plant }),
     lanes: [none; lane_count],
-    book: Logbook(count),
+    book: Logbook(count, chosen_night),
   }
 }
 
@@ -222,8 +223,9 @@ fn Logger.log_hour(edit self, plants: [Plant], days: [Day], hour: Size) -> List<
 }
 
 // Logs from the first day's dawn to the end of the last one's night, and reports each hour as it
-// ends. A measurement belongs to the hour in which it's finished.
-pub fn run<E>(plants: [Plant], days: [Day], report: fn([Row]) fails E) {
+// ends. A measurement belongs to the hour in which it's finished. If a night is chosen, the probes
+// take their zeros from that one alone, and only if it's still.
+pub fn run<E>(plants: [Plant], days: [Day], chosen_night: time.Date?, report: fn([Row]) fails E) {
   // The calendar has no more, and a Duration holds three times that.
   require days.size <= 4_000_000
 
@@ -274,7 +276,7 @@ pub fn run<E>(plants: [Plant], days: [Day], report: fn([Row]) fails E) {
   claim never uses Probe.observe except [Logbook.record]
   claim never uses Tally.add except [Logbook.record]
 
-  var logger = Logger(plants.size)
+  var logger = Logger(plants.size, chosen_night)
   for hour in 0..days.size * 24 {
     invariant logger.heaters.remembers_every_pulse()
     invariant logger.is_on_schedule(plants, hour * 3600, served: 0) and logger.is_between_turns()

@@ -70,7 +70,7 @@ fn quiet_log(plants: [Plant], stems: [Stem]) -> List<Row> {
   days = sunny_days(["yes,yes"])
   var simulation = Simulation(plants, stems, days, 1), rows = List<Row>()
   simulation.noise_millikelvins = 0.0
-  with Rig = edit simulation { run(plants, days, hour => rows.extend(hour)) }
+  with Rig = edit simulation { run(plants, days, none, hour => rows.extend(hour)) }
   rows
 }
 
@@ -273,7 +273,7 @@ test "a pulse that comes late puts off the next one, and the log goes on" {
   (plants, days) = ([plant("a")], sunny_days(["no,no"]))
   var rows = List<Row>()
   with Rig = Simulation(plants, [straight_stem(20.0)], days, 1) {
-    with Rig = Stalling { delay } { run(plants, days, hour => rows.extend(hour)) }
+    with Rig = Stalling { delay } { run(plants, days, none, hour => rows.extend(hour)) }
   }
 
   expect rows.size == 24
@@ -290,4 +290,48 @@ test "a pulse before 22:00 gives no zero, even if its measurement ends after tha
   for row in rows.last_items(31) {
     expect row.zero_night == if row.plant == 30 { some(days[0].date) } else { none }
   }
+}
+
+const three_still_nights: [Str; 3] = ["yes,yes", "yes,yes", "yes,yes"]
+
+test "what the chosen night finds holds from 05:00 on, and no other night finds anything" {
+  number = each(0..3)
+  chosen_night = time.Date.of(2027, 1, 1 + number)
+  sound = straight_stem(20.0)
+  stems = [Stem { ..sound, upper_mm: 6.9, lower_mm: 5.4 }, Stem { ..sound, lower_mm: 9.0 }]
+  rows = log(List.filled(2, plant("a")), stems, three_still_nights, chosen_night: chosen_night)
+  (bent, far, from) = (rows_of(rows, 0), rows_of(rows, 1), number * 24 + 23)
+  for at, row in rows { expect (row.finding is not none) == (at / 2 == from - 1) }
+
+  // Until then, they're read as straight.
+  expect rows[..2 * from].all(row => row.zero_night is none and row.faults.is_empty())
+  expect bent[from - 1].speed() < -3.0 and is_near(bent[from].speed(), 0.0, 0.1)
+  expect bent[from..].all(row => row.zero_night == chosen_night)
+  expect far[from..].all(row => row.flow is none and row.faults == [Fault.too_crooked])
+}
+
+test "the chosen night finds just what it would have found anyway" {
+  chosen_night = time.Date.of(2027, 1, 2)
+  (plants, stems) = ([plant("a")], [Stem { ..straight_stem(20.0), upper_mm: 6.9 }])
+  usual = log(plants, stems, three_still_nights)
+  chosen = log(plants, stems, three_still_nights, chosen_night: chosen_night)
+  expect chosen[46].finding is not none and chosen[46].finding == usual[46].finding
+
+  // The rows are then the same until the next night would have ended with a new zero.
+  expect chosen[47..70] == usual[47..70] and chosen[70] == Row { ..usual[70], finding: none }
+}
+
+// It's measured at 06:00, 22:00 and 14:00, and then again, so it misses every second night.
+test "no other night stands in for a probe that wasn't measured in the chosen one" {
+  (plants, stems) = ([Plant { ..plant("a"), cooling_minutes: 960 }], [straight_stem(20.0)])
+  expect log(plants, stems, three_still_nights).count(row => row.finding is not none) == 2
+
+  rows = log(plants, stems, three_still_nights, chosen_night: time.Date.of(2027, 1, 2))
+  expect rows.all(row => row.zero_night is none and row.finding is none and row.faults.is_empty())
+}
+
+test "choosing a night doesn't make it still" {
+  nights = ["yes,yes", each("yes,no", "no,yes", "no,no"), "yes,yes"]
+  rows = log([plant("a")], [straight_stem(20.0)], nights, chosen_night: time.Date.of(2027, 1, 2))
+  expect rows.all(row => row.zero_night is none and row.finding is none)
 }

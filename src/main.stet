@@ -56,7 +56,7 @@ fn run(options: Options) {
   }
 
   // Whatever the report, the logger and the rig get the files and the seed as they were given.
-  claim before logger.run(plot, days) {
+  claim before logger.run(plot, days, _) {
     last plants.parse returned parsed
       and identical(plot, parsed)
       and last weather.parse returned forecast
@@ -85,7 +85,7 @@ fn run(options: Options) {
     print(options.grouping.header)
     var histories = List.filled(plot.size, History())
     with Rig = Simulation(plot, hidden, days, options.seed) {
-      logger.run(plot, days, rows => {
+      logger.run(plot, days, none, rows => {
         match options.grouping {
           :hour => print(report.hourly(rows, plot))
           :day | :variety => for row in rows { histories[row.plant].add(row) }
