@@ -1,10 +1,11 @@
-// sapflow PLANTS WEATHER [--by hour|day|variety]
+// sapflow PLANTS WEATHER [--by hour|day|variety] [--zero-night DATE]
 //
 // Reads the two files, wires the logger to a simulated rig, and prints each hour as it ends, or
 // each day once the run is over.
 import cli
 import io
 import system
+import time
 import ./daily
 import ./history { History }
 import ./logger
@@ -34,9 +35,12 @@ data Options {
   weather: cli.File,           // a CSV file with a row for each day
   seed: Int = 1,               // chooses the converter's noise
   grouping: Grouping = :hour,  // the hourly log, or litres per day by plant or variety
+  zero_night: time.Date?,      // take every zero from the night that starts on this date
 }
 
-Options is cli.Cli { plants as "PLANTS", weather as "WEATHER", grouping as "--by" }
+Options is cli.Cli {
+  plants as "PLANTS", weather as "WEATHER", grouping as "--by", zero_night as "--zero-night DATE"
+}
 
 // The ways that a run can fail. Each one holds the message for the user.
 type Failure = bad_input(Text) | write_failed(Text)
@@ -80,12 +84,15 @@ fn run(options: Options) {
 
   weather_text = read_text(options.weather)
   days = weather.parse(weather_text) catch e { fail Failure.bad_input("{options.weather}: {e}") }
+  if options.zero_night is some(date) {
+    weather.check_still_night(days, date) catch e { fail Failure.bad_input("--zero-night: {e}") }
+  }
 
   io.with_stdout(print => {
     print(options.grouping.header)
     var histories = List.filled(plot.size, History())
     with Rig = Simulation(plot, hidden, days, options.seed) {
-      logger.run(plot, days, none, rows => {
+      logger.run(plot, days, options.zero_night, rows => {
         match options.grouping {
           :hour => print(report.hourly(rows, plot))
           :day | :variety => for row in rows { histories[row.plant].add(row) }

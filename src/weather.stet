@@ -24,7 +24,12 @@ pub fn Day.hour_name(self, since_dawn: Int) -> Text {
   "{date}T{(hour % 24).zero_pad(2)}:00"
 }
 
-pub type Problem = no_days | out_of_order(time.Date) | too_late(time.Date)
+pub type Problem =
+  | no_days
+  | out_of_order(time.Date)
+  | too_late(time.Date)
+  | no_row(time.Date)
+  | not_still(time.Date)
 
 pub Problem is Shown {
   fn text(self) -> LogLine {
@@ -32,6 +37,8 @@ pub Problem is Shown {
       :no_days => "there are no days"
       :out_of_order(date) => "the date {date} isn't the day after the row above it"
       :too_late(date) => "the night of {date} ends after the calendar does"
+      :no_row(date) => "the weather file has no row for {date}"
+      :not_still(date) => "the night of {date} isn't marked both humid and windless"
     }
   }
 }
@@ -46,4 +53,10 @@ pub fn parse(text: Str) -> List<Day> {
 
   if last.date.plus_days(1) is none { fail Problem.too_late(last.date) }
   days
+}
+
+// Fails unless the night that starts on this date can give a zero.
+pub fn check_still_night(days: [Day], date: time.Date) {
+  day = days.first_where(row => row.date == date) else fail Problem.no_row(date)
+  if not day.has_still_night() { fail Problem.not_still(date) }
 }
