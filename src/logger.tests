@@ -335,3 +335,52 @@ test "choosing a night doesn't make it still" {
   rows = log([plant("a")], [straight_stem(20.0)], nights, chosen_night: time.Date.of(2027, 1, 2))
   expect rows.all(row => row.zero_night is none and row.finding is none)
 }
+
+// A rig that notes each charge and each pulse, with its time.
+type Recording { notes: List<Text> = [] }
+
+Recording is Rig {
+  forward now, wait_until, convert, bleed, hold
+
+  fn charge(edit self, millivolts: u16) {
+    @notes.push("{Rig.now().micros()}: charge to {millivolts}")
+    Rig.charge(millivolts)
+  }
+
+  fn fire(edit self, at: Size) -> Duration {
+    @notes.push("{Rig.now().micros()}: fire {at}")
+    Rig.fire(at)
+  }
+}
+
+fn pulses_of(plants: [Plant], stems: [Stem], chosen_night: time.Date?) -> List<Text> {
+  days = sunny_days(three_still_nights)
+  var recording = Recording {}
+  with Rig = Simulation(plants, stems, days, 1) {
+    with Rig = edit recording {
+      run(plants, days, chosen_night, _ => {})
+    }
+  }
+
+  recording.notes
+}
+
+// There are more plants than lanes. Many are too crooked, too faint or broken, so that which of
+// their measurements are refused depends on the night.
+test "the choice of night never changes a pulse" {
+  set_time_limit(120s)
+  var rng = random.new(1), plants = List<Plant>(), stems = List<Stem>()
+  for at in 0..60 {
+    cap_joules = Thousandths.units(rng.between(1000, 20_000))
+    plants.push(Plant { ..plant("a"), cooling_minutes: rng.between(0, 200), cap_joules })
+    stem = Stem { ..straight_stem(80.0 * rng.float()), lower_mm: 3.0 + 7.0 * rng.float() }
+    breaking = Stem { ..stem, breaks: Part.all[at % 3], breaks_after_hours: F64(at) }
+    stems.push(if at % 4 == 0 { breaking } else { stem })
+  }
+
+  usual = pulses_of(plants, stems, none)
+  expect usual.size > 4000
+  for day in 1..=3 {
+    expect pulses_of(plants, stems, time.Date.of(2027, 1, day)) == usual
+  }
+}

@@ -553,3 +553,23 @@ test "the reports by day and by variety agree with a plain model" with scenarios
     expect run_command("plants days --by variety").stdout == report.variety_header + by_variety
   })
 }
+
+// Here the model starts from a run with no night chosen, so the choice can't have changed a pulse.
+test "with a night chosen, those reports still agree with the model" with scenarios {
+  set_time_limit(120s)
+  (seed, number) = each((5, 0), (6, 2), (7, 3))
+  nights: [Str; 4] = ["yes,yes", "no,yes", "yes,yes", "yes,yes"]
+  text = plants_header + random_plant_rows(seed)
+  (plot, days) = (plants.parse(text), sunny_days(nights))
+  date = days[number].date
+  rows = model.with_only_night(log(plot, stems.parse(text), nights), date)
+  (by_day, by_variety) = model.reports(rows, plot, days)
+  day_rows = List.filled_by(days.size, at => "{days[at].date},100,{nights[at]}\n")
+  with_tool(() => {
+    write_file("plants", text)
+    write_file("days", days_header + day_rows.join(""))
+    command = "plants days --zero-night {date}"
+    expect run_command("{command} --by day").stdout == report.daily_header + by_day
+    expect run_command("{command} --by variety").stdout == report.variety_header + by_variety
+  })
+}

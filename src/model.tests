@@ -1,5 +1,6 @@
 // The reports by day and by variety, worked out slowly from the ticket's words and the hourly rows.
 // It shares only the logger and the probe with the real code.
+import time
 import ./logbook { Row }
 import ./plants { Plant }
 import ./probe { Probe }
@@ -103,6 +104,11 @@ fn variety_line(day: Day, variety: Str, own: [ModelDay]) -> Text {
   unzeroed = own.count(total => total.litres is not none and total.is_unzeroed)
   "{day.date},{variety},{number_cell(mean?.value)},{number_cell(error)},{method_cell(mean)},"
     + "{counted.size},{unzeroed},{own.size - counted.size}\n"
+}
+
+// Takes the rows of a run with no night chosen, and forgets what all the other nights found.
+pub fn with_only_night(rows: [Row], date: time.Date) -> List<Row> {
+  rows.map(row => if row.finding?.night.date == date { row } else { Row { ..row, finding: none } })
 }
 
 // The two reports, without their headers. No name or variety may need quotes.

@@ -57,6 +57,16 @@ awk -F, '
 "$PROGRAM" plants.csv weather.csv --by variety > varieties.csv
 test "$(grep -c '^2027-01-0[89],Typica,.*,ratio+peak,900,0,0$' varieties.csv)" = 2
 
+# With the second night chosen, both days have its zero. With the first, the hourly log is as it
+# was until the second night ends, and keeps the first one's zero after that.
+"$PROGRAM" plants.csv weather.csv --by day --zero-night 2027-01-09 > chosen.csv
+test "$(grep -c '^2027-01-0[89],p[0-9]*,Typica,[0-9].*,2027-01-09,$' chosen.csv)" = 1800
+
+"$PROGRAM" plants.csv weather.csv --zero-night 2027-01-08 > chosen.csv
+grep -v '^2027-01-10T05' out.csv > earlier.csv
+grep -v '^2027-01-10T05' chosen.csv | cmp - earlier.csv
+test "$(grep -c '^2027-01-10T05.*,2027-01-08,$' chosen.csv)" = 900
+
 code=0
 "$PROGRAM" missing weather.csv 2> err || code=$?
 test "$code" = 2
