@@ -85,6 +85,8 @@ pub fn Heaters.pulse(edit self, plants: [Plant], at: Size) {
     give_up(:overcharged)
   }
 
+  prove is_within_cap(charged, plants[at])  // This is the check that keeps the cap.
+
   if charged < target_millivolts(plants[at]) / 2 { give_up(:undercharged) }
 
   if not @has_cooled(plants, at, Rig.now()) { stop_early_pulse() }

@@ -34,6 +34,11 @@ pub fn History.add(edit self, row: Row) {
       }
   }
 
+  // It keeps no finding but the row's.
+  claim every entry in @entries[old @entries.size..] {
+    if entry.event is :found(finding) { identical(row.finding, some(finding)) }
+  }
+
   hour = @hours
   for warmth in row.warmths { @entries.push(Entry { hour, event: :measured(warmth) }) }
   for fault in row.faults {
@@ -90,6 +95,11 @@ pub fn History.corrected(self) -> List<Hour> {
   // Without a finding, which only a still night can give, every measurement is read as straight.
   claim before Probe.read(probe, _) {
     identical(probe, Probe()) or any entry in @entries { entry.event is :found(_) }
+  }
+
+  // Only this plant's own findings correct it.
+  claim before Probe.apply(_, finding) {
+    any entry in @entries { entry.event is :found(own) and identical(own.value, finding) }
   }
 
   // A correction never hides a broken wire or heater, which would let its hour be filled.

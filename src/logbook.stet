@@ -21,6 +21,11 @@ pub spec fn Row.names(self, method: Method) -> Bool {
   @flow is some(flow) and flow.methods.has(method)
 }
 
+// Whether any finding that it has is from the chosen night, if there is one.
+pub spec fn Row.finds_only(self, chosen_night: time.Date?) -> Bool {
+  if @finding is some(finding) and chosen_night is some(date) { finding.value.night.date == date }
+}
+
 pub type Logbook {
   pub readonly probes: List<Probe>,
   pub readonly tallies: List<Tally>,
@@ -57,8 +62,20 @@ pub spec fn Logbook.has_zeros_of(self, before: Logbook) -> Bool {
     and every plant, probe in @probes { identical(probe.zero, before.probes[plant].zero) }
 }
 
+// Whether a night has been chosen, and it isn't this day's.
+pub spec fn Logbook.ignores(self, day: Day) -> Bool {
+  @chosen_night is some(date) and date != day.date
+}
+
+// Whether the choice of night stands, and if it isn't this day's, no probe has changed at all.
+pub spec fn Logbook.keeps_choice_of(self, before: Logbook, day: Day) -> Bool {
+  @chosen_night == before.chosen_night and if @ignores(day) { identical(@probes, before.probes) }
+}
+
 pub spec fn Logbook.holds_only_tonight(self, day: Day, hour: Int) -> Bool {
-  every probe in @probes { probe.holds_only_tonight(day, hour) }
+  every probe in @probes {
+    probe.holds_only_tonight(day, hour) and if @ignores(day) { probe.has_noted_nothing() }
+  }
 }
 
 // Adds a finished measurement to its plant's hour, unless it's too faint or the probe too crooked.
@@ -66,6 +83,10 @@ pub fn Logbook.record(edit self, plant: Size, warmth: Warmth, taken: Taken) -> i
   claim @differs_only_at(old self, plant)
   claim if fails { identical(@tallies, old @tallies) }
   claim identical(@warmths[plant], (old @warmths)[plant] + [warmth])
+
+  // The probe is told of it unless another night was chosen.
+  claim @keeps_choice_of(old self, taken.day)
+  claim @ignores(taken.day) or Probe.observe called
 
   // The reading is the one that this plant's own probe gives.
   claim if (old @probes)[plant].read(warmth) returns reading {
@@ -109,6 +130,11 @@ pub fn Logbook.end_hour(edit self, day: Day, hour: Int) -> List<Row> {
     row.is_from(old self, plant) and row.hour == day.hour_name(hour)
   }
 
+  // If another night was chosen, this one finds nothing.
+  claim if (old self).holds_only_tonight(day, hour) {
+    @keeps_choice_of(old self, day) and every row in result { row.finds_only(@chosen_night) }
+  }
+
   name = day.hour_name(hour)
   var rows = List<Row>()
   rows.reserve(@tallies.size)
@@ -133,6 +159,10 @@ pub fn Logbook.end_hour(edit self, day: Day, hour: Int) -> List<Row> {
     invariant every done, row in rows { row.is_from(old self, done) and row.hour == name }
     invariant if (old self).holds_only_tonight(day, hour) {
       every done in 0..plant { @probes[done].holds_only_tonight(day, hour + 1) }
+    }
+
+    invariant if (old self).holds_only_tonight(day, hour) {
+      @keeps_choice_of(old self, day) and every row in rows { row.finds_only(@chosen_night) }
     }
 
     tally = replace(edit @tallies[plant], Tally())

@@ -105,7 +105,7 @@ fn Logger.serve(edit self, plants: [Plant], day: Day, now: Int, slot: Size) {
   claim before heaters.stop_early_pulse() { has_woken_early() }
 
   // It changes no zero, and what it notes toward the next is tonight's.
-  claim @book.has_zeros_of(old @book)
+  claim @book.has_zeros_of(old @book) and @book.keeps_choice_of(old @book, day)
   claim if now >= 0 and (old @book).holds_only_tonight(day, now / 3600 % 24) {
     @book.holds_only_tonight(day, now / 3600 % 24)
   }
@@ -119,6 +119,9 @@ fn Logger.serve(edit self, plants: [Plant], day: Day, now: Int, slot: Size) {
   claim if (old @lanes)[slot] is not none and @lanes[slot] is none {
     Lane.step failed _ or Logbook.record called
   }
+
+  // A finished measurement frees its lane, whatever the probe makes of it.
+  claim every Lane.step returned warmth { (@lanes[slot] is none) == (warmth is not none) }
 
   claim every Logbook.record(_, plant) failed fault { @book.tallies[plant].faults.has(fault) }
 
@@ -183,6 +186,10 @@ fn Logger.log_hour(edit self, plants: [Plant], days: [Day], hour: Size) -> List<
     probe.has_zero_from((old @book).probes[plant], days[hour / 24], hour % 24)
   }
 
+  // If a night is chosen, no other changes a probe, or finds anything that could correct a total.
+  claim @book.keeps_choice_of(old @book, days[hour / 24])
+  claim every row in result { row.finds_only(@book.chosen_night) }
+
   // Each night's zero is made from that night's measurements, and none that's left from another.
   proved require hour / 24 < days.size and @book.holds_only_tonight(days[hour / 24], hour % 24)
   claim @book.holds_only_tonight(days[hour / 24], hour % 24 + 1)
@@ -205,6 +212,7 @@ fn Logger.log_hour(edit self, plants: [Plant], days: [Day], hour: Size) -> List<
     invariant @is_on_schedule(plants, now, served: 0) and @is_between_turns()
     invariant @heaters.remembers_every_pulse() and @heaters.has_kept(old @heaters)
     invariant @book.holds_only_tonight(day, hour % 24) and @book.has_zeros_of(old @book)
+    invariant @book.keeps_choice_of(old @book, day)
     invariant is_up_to_date(@book) and @book.tallies.size == plants.size
 
     if now % seconds_per_turn == 0 and now + lane_seconds <= end { @start_turn(plants, now) }
@@ -213,6 +221,7 @@ fn Logger.log_hour(edit self, plants: [Plant], days: [Day], hour: Size) -> List<
       invariant @is_on_schedule(plants, now, served: slot)
       invariant @heaters.remembers_every_pulse() and @heaters.has_kept(old @heaters)
       invariant @book.holds_only_tonight(day, hour % 24) and @book.has_zeros_of(old @book)
+      invariant @book.keeps_choice_of(old @book, day)
       invariant is_up_to_date(@book) and @book.tallies.size == plants.size
 
       @serve(plants, day, now, slot)
@@ -267,6 +276,9 @@ pub fn run<E>(plants: [Plant], days: [Day], chosen_night: time.Date?, report: fn
   claim before Logger.log_hour(hour: logged) { logged == Logger.log_hour.calls.size }
   claim if succeeds { Logger.log_hour.calls.size == days.size * 24 }
 
+  // Every hour goes by the night that was chosen.
+  claim before Logger.log_hour(state) { state.book.chosen_night == chosen_night }
+
   // Between the hours, nothing drops a zero or sets one.
   claim Logbook.new.calls.size <= 1
   claim never uses Logbook.end_hour except [Logger.log_hour]
@@ -282,6 +294,7 @@ pub fn run<E>(plants: [Plant], days: [Day], chosen_night: time.Date?, report: fn
     invariant logger.is_on_schedule(plants, hour * 3600, served: 0) and logger.is_between_turns()
     invariant hour / 24 >= days.size or logger.book.holds_only_tonight(days[hour / 24], hour % 24)
     invariant logger.book.is_blank() and logger.book.tallies.size == plants.size
+    invariant logger.book.chosen_night == chosen_night
     invariant Logger.log_hour.calls.size == hour
 
     report(logger.log_hour(plants, days, hour))

@@ -59,12 +59,25 @@ fn run(options: Options) {
     last logger.Logger.log_hour returned logged and any own in logged { identical(row, own) }
   }
 
-  // Whatever the report, the logger and the rig get the files and the seed as they were given.
-  claim before logger.run(plot, days, _) {
+  // If a night is chosen, nothing that another one found reaches a total.
+  claim before History.add(_, row) { row.finds_only(options.zero_night) }
+
+  // Whatever the report and the night, the logger and the rig get the input as it was given.
+  claim before logger.run(plot, days, chosen_night) {
     last plants.parse returned parsed
       and identical(plot, parsed)
       and last weather.parse returned forecast
       and identical(days, forecast)
+      and chosen_night == options.zero_night
+  }
+
+  // Nobody who asks for a night's zero gets a run in which that night couldn't give one.
+  claim before logger.run(_, days, _) {
+    if options.zero_night is some(date) {
+      any day in days {
+        day.date == date and day.night_humid is :yes and day.night_windless is :yes
+      }
+    }
   }
 
   claim before Simulation.new(plot, hidden, days, seed) {

@@ -59,10 +59,12 @@ pub type Probe {
 
 pub fn Probe.new() -> Probe { Probe {} }
 
+pub spec fn Probe.has_noted_nothing(self) -> Bool { identical(@tonight, NightSums {}) }
+
 // Whether all that it has noted toward a new zero can be from this day's night, at this hour from
 // dawn. At any other time, it has to have noted nothing.
 pub spec fn Probe.holds_only_tonight(self, day: Day, hour: Int) -> Bool {
-  identical(@tonight, NightSums {})
+  @has_noted_nothing()
     or (@tonight.heard > 0 and is_humid_and_windless(day) and 22 <= 6 + hour < 24 + 5)
 }
 
@@ -121,6 +123,7 @@ pub fn Probe.apply(edit self, finding: Finding) {
 // Sets the zero as a still night's last hour ends, and returns what that night found.
 pub fn Probe.end_hour(edit self, day: Day, hour: Int) -> ignorable Finding? {
   claim if not is_humid_and_windless(day) { identical(self, old self) }
+  claim if (old self).has_noted_nothing() { identical(self, old self) and result is none }
   claim @has_zero_from(old self, day, hour)
 
   claim if result is some(finding) { finding.night == day and 6 + hour + 1 == 24 + 5 }
