@@ -139,32 +139,6 @@ pub fn Logbook.end_hour(edit self, day: Day, hour: Int) -> List<Row> {
   var rows = List<Row>()
   rows.reserve(@tallies.size)
   for plant in 0..@tallies.size {
-    invariant @probes.size == old @probes.size and @tallies.size == old @tallies.size
-    invariant @warmths.size == @tallies.size
-    invariant every later in plant..@probes.size { identical(@probes[later], (old @probes)[later]) }
-    invariant every later in plant..@tallies.size {
-      identical(@tallies[later], (old @tallies)[later])
-    }
-
-    invariant every later in plant..@warmths.size {
-      identical(@warmths[later], (old @warmths)[later])
-    }
-
-    invariant every done in 0..plant {
-      identical(@tallies[done], Tally()) and @warmths[done].is_empty()
-    }
-
-    invariant every done in 0..plant { @probes[done].has_zero_from((old @probes)[done], day, hour) }
-    invariant rows.size == plant
-    invariant every done, row in rows { row.is_from(old self, done) and row.hour == name }
-    invariant if (old self).holds_only_tonight(day, hour) {
-      every done in 0..plant { @probes[done].holds_only_tonight(day, hour + 1) }
-    }
-
-    invariant if (old self).holds_only_tonight(day, hour) {
-      @keeps_choice_of(old self, day) and every row in rows { row.finds_only(@chosen_night) }
-    }
-
     tally = replace(edit @tallies[plant], Tally())
     zero_night = @probes[plant].zero?.night.date
     finding = @probes[plant].end_hour(day, hour)

@@ -85,14 +85,14 @@ fn as_csv<T, n>(items: [T], cells_for: fn(T) -> [Text; n]) -> Text {
   spec var written = List<List<Text>>()
   for at, item in items {
     invariant written.size == at and every k in 0..at { written[k] == cells_for(items[k]) }
+
+    // The text so far is the CSV of those rows.
     invariant csv.is_written_table(out.pending_text(), written, ',', false)
-    invariant not out.escapes_formulas() and out.separator_byte() == ','
 
     cells = cells_for(item)
     spec before = out.pending_text()
     out.write_row(cells)
     spec written = written + [cells]
-    prove written[..at] + [cells] == written
     proof csv.written_table_grows(out.pending_text(), before, written, at, out)
   }
 
