@@ -65,3 +65,75 @@ README.md or NOTES.md allows each of these, but they could hurt a user.
   which sends its user to drill new holes. With a night chosen, it can't recover.
 - **Names that look alike are different.** `A2`, and `A2` with a no-break space after it, are two
   plants. `Catuaí` is two varieties if its accent is stored in two ways, each with its own mean.
+
+## 2027-01-09, a second look
+I found one small bug, in the last hour of a broken probe. The bug above is still there.
+
+### What I tried
+- README.md's table of what filling costs, on 100,000 days of plants of 25 to 300 cm/h, with dry and
+  windy nights too. Its typical errors hold. Its worst cases were passed by about a point at most,
+  as with 12.3% at 58 minutes and 14.1% at 117, so the large misses above are slow plants' alone.
+- 2.8 million single readings after a still night, against the flow at the moment of their pulses,
+  with needles from 3 to 100 mm and caps from 1.5 J. Misses were about as rare and as large as
+  README.md says, and slow sap was never read by the peak.
+- 12,000 sound probes with caps of 8 J or more and needles up to 1.8 mm out. None had a fault once
+  it had a zero, and none was `too_crooked`.
+- Plots of 200 to 1,799 plants, with mixed cooling times and breaking wires. No sound plant lost a
+  turn that it's promised. No day lost its litres under 180 minutes of cooling, with up to 900
+  plants, and all did at 190.
+- 60 random plots in all three reports, against the program from before `--zero-night`. They were
+  the same, byte for byte.
+- Quoted cells, repeated columns, other encodings, odd numbers and the ends of the calendar. Files
+  that were linked, swapped or replaced during a run, output that was closed or hit a size limit,
+  and signals. Each was read properly or ended with an exit code other than 0, but for the ditto
+  marks below.
+- 900 plants for a year, in each report. Each took under 3 minutes, and at most 513 MB.
+
+### Bug: a broken probe's last hour can have no reading and no fault
+plants.csv:
+
+    name,variety,sapwood_cm2,cooling_minutes,cap_joules,noon_cm_per_hour,upper_mm,lower_mm,breaks,breaks_after_hours
+    A1,Typica,11.5,58,20,28,6,6,upper,3
+
+weather.csv:
+
+    date,sun_percent,night_humid,night_windless
+    2027-01-08,100,yes,yes
+    2027-01-09,100,yes,yes
+    2027-01-10,100,yes,yes
+    2027-01-11,100,yes,yes
+    2027-01-12,100,yes,yes
+
+Run `tmp/main plants.csv weather.csv | tail -2`.
+
+**The right answer** has `upper_wire` in both rows. NOTES.md says that while every cooling time is
+under an hour, up to 900 plants are each measured in every hour after the first. It allows a row
+with no reading and no fault only with more plants or longer cooling. With its wire whole, this
+plant does have a reading in the last hour.
+
+**The program printed** a last row with no fault, as if the wire had been mended:
+
+    2027-01-13T04:00,A1,Typica,,,,0,,upper_wire
+    2027-01-13T05:00,A1,Typica,,,,0,,
+
+That hour can then be filled. With `breaks_after_hours` at 118.5, `--by day` gives the last day
+1.668 litres with one hour filled, though the wire was known to be broken before that hour began.
+The day does list the fault.
+
+It's rare with one plant, and usual on a full rig. With 900 copies of the demo's A1 for one day, all
+with `upper,22.5`, the 862nd to the 886th have such a row and get litres, and the other 875 get
+none. A broken heater does the same. I saw it only in a run's last hour.
+
+### For the owner to decide
+- **On a big plot, the order of the plants file can look like a difference between varieties.** I
+  listed 900 copies of the demo's A1 as 20 varieties of 45, for three days of full sun and still
+  nights. On the first day their means ran from 1.633 to 1.679 litres, and on later days from 1.630
+  to 1.645, with standard errors of 0.003 or less. With 1,800 plants in two varieties, the first day
+  gave 1.642 and 1.684, each ±0.001. README.md says that plants with the same cooling time err
+  alike, but not that their place in the file matters.
+- **Before a zero, a fault can blame the wrong needle.** `A1,Typica,11.5,15,12,70,7,6,,` has its
+  upper needle 1 mm out and its lower one in place. On a day of full sun with no still night, it
+  reports `lower_faint` at 08:00 and 15:00, and nothing about the upper one.
+- **Two ditto marks lose a plant.** With `"` as the variety in two rows running, A2's and A3's, the
+  file is valid CSV for one plant. It's printed as A2, with A3's litres and the text between the
+  marks as its variety, and the exit code is 0. Names and varieties may have line breaks in them.
