@@ -1,10 +1,7 @@
 # Notes
 
 ## Open questions about the spec
-- **What should `--zero-night` do with a night that isn't marked humid and windless?** The ticket
-  has every probe take its zero from the chosen night, but rule 4 forbids that for such a night.
-  Here it's bad input. The other way to keep rule 4 is to run with every probe taken to be straight,
-  which would print a whole trial of uncorrected flows for someone who had asked for a calibration.
+None.
 
 ## Rules that must always hold
 1. A stem is never heated again before its cooling time has passed.
