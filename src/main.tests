@@ -68,6 +68,44 @@ test "bad input is refused before anything is printed" with scenarios {
   })
 }
 
+fn line_break_refusal(file: Str, line: Int) -> CommandResult {
+  refusal(
+    "{file}: a cell has a line break or an unclosed quote, on line {line} "
+      + "(write out the values in place of any ditto marks)"
+  )
+}
+
+test "ditto marks don't merge two plants into one" with scenarios {
+  with_tool(() => {
+    write_file(
+      "plants",
+      plants_header + """
+        A1,Typica,11.5,15,20,28,6,6,,
+        A2,",12,15,20,20,6,6,,
+        A3,",16,15,20,70,6,6,,
+        """,
+    )
+
+    expect run_command("plants days --by day") == line_break_refusal("plants", 3)
+  })
+}
+
+test "ditto marks in an unused column don't lose the weather's last day" with scenarios {
+  with_tool(() => {
+    write_file(
+      "days",
+      """
+        date,sun_percent,night_humid,night_windless,notes
+        2027-01-08,100,yes,yes,clear
+        2027-01-09,100,yes,yes,"
+        2027-01-10,100,yes,yes,"
+        """,
+    )
+
+    expect run_command("plants days --by day") == line_break_refusal("days", 3)
+  })
+}
+
 test "a reader that goes away ends the tool with 141" with scenarios {
   with_tool(() => {
     process = start_command("plants days")
