@@ -16,8 +16,11 @@ None.
 9. The choice of report never changes a pulse.
 10. With `--zero-night`, no other night changes a zero or corrects a total.
 11. The choice of night never changes a pulse.
+12. Every row that was typed is used, or its file is refused.
 
 ## Other rules
+- The line breaks that no cell may hold are LF and CR, and a heading is a cell too. An empty line,
+  or a spreadsheet's blank row of just commas, isn't a row, and is skipped.
 - A night's marks cover 22:00 to 05:00, and it has the date of the evening on which it starts.
 - Every run starts with new, cold stems. Cooling doesn't carry over from the run before.
 - Two names are the same plant, or the same variety, only if they're spelled exactly alike, apart

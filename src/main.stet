@@ -3,6 +3,7 @@
 // Reads the two files, wires the logger to a simulated rig, and prints each hour as it ends, or
 // each day once the run is over.
 import cli
+import csv
 import io
 import system
 import time
@@ -12,6 +13,7 @@ import ./logger
 import ./plants
 import ./report
 import ./rig { Rig }
+import ./sheet
 import ./simulation { Simulation }
 import ./stems
 import ./varieties
@@ -22,6 +24,9 @@ claim never uses Rig.fire except [logger.run]
 
 // No report touches the rig, so none can change a pulse.
 claim never uses Rig except [logger.Logger.log_hour]
+
+// The files are decoded only after the check that no cell has swallowed the rows below it.
+claim never uses csv.decode except [sheet.decode]
 
 table Grouping | header: Str {
   hour         | report.hourly_header

@@ -1,5 +1,6 @@
 // The plants file, which has a row for each plant.
 import csv
+import ./sheet
 
 type Name = Text where not it.is_blank(), "can't be blank"
 type Area = F64 where 0.0 < it <= 10_000.0, "has to be above 0, and at most 10000"
@@ -43,7 +44,7 @@ pub fn parse(text: Str) -> List<Plant> {
   // One plant in two rows would be heated twice as often as it may be.
   claim if succeeds { result.all_distinct(plant => plant.name) }
 
-  plants = csv.decode<Plant>(text, ',', csv.RecordOptions { trim_cells: true })
+  plants = sheet.decode<Plant>(text)
   if plants.is_empty() { fail Problem.no_plants }
 
   var names = Set<Text>()

@@ -3,6 +3,7 @@
 import csv
 import math { pi, tau }
 import ./plants { wood_heat_capacity }
+import ./sheet
 import ./velocity { diffusivity }
 import ./weather { Day }
 
@@ -23,9 +24,7 @@ pub data Stem {
 
 pub Stem is csv.Csv
 
-pub fn parse(text: Str) -> List<Stem> {
-  csv.decode<Stem>(text, ',', csv.RecordOptions { trim_cells: true })
-}
+pub fn parse(text: Str) -> List<Stem> { sheet.decode<Stem>(text) }
 
 pub fn Stem.is_broken(self, part: Part, time: Duration) -> Bool {
   @breaks == part and time.float_seconds() >= (@breaks_after_hours else 0.0) * 3600.0

@@ -1,6 +1,7 @@
 // The weather file, which has a row for each day and the night after it, and the run's calendar.
 import csv
 import time
+import ./sheet
 
 type Percent = Int where 0 <= it <= 100
 pub type Mark = yes | no
@@ -44,7 +45,7 @@ pub Problem is Shown {
 }
 
 pub fn parse(text: Str) -> List<Day> {
-  days = csv.decode<Day>(text, ',', csv.RecordOptions { trim_cells: true })
+  days = sheet.decode<Day>(text)
   last = days.last() else fail Problem.no_days
   for at in 1..days.size {
     date = days[at].date
