@@ -280,6 +280,46 @@ test "by variety, spelling is exact, and a blank is a variety too" with scenario
     """)
 }
 
+test "by variety, neither a no-break space nor how an accent is stored splits one" with scenarios {
+  plant_rows = """
+    c1,Catua\u{ed},11.5,15,20,28,6,6,,
+    t1,Typica,10,15,20,20,6,6,,
+    c2,Catuai\u{301},12,15,20,26,6,6,,
+    t2,Typica\u{a0},10,15,20,22,6,6,,
+    c3,Catuai,11,15,20,27,6,6,,
+    t3,typica,10,15,20,21,6,6,,
+    """
+
+  expect_report(
+    "--by variety",
+    plant_rows,
+    "2027-01-08,100,yes,yes",
+    """
+      day,variety,mean_litres,standard_error,method,plants,unzeroed,left_out
+      2027-01-08,Catua\u{ed},1.607,0.024,ratio,2,0,0
+      2027-01-08,Typica,1.068,0.051,ratio,2,0,0
+      2027-01-08,Catuai,1.510,,ratio,1,0,0
+      2027-01-08,typica,1.068,,ratio,1,0,0
+      """,
+  )
+}
+
+test "a no-break space doesn't make a second plant of the same name" with scenarios {
+  with_tool(() => {
+    write_file(
+      "plants",
+      plants_header + """
+        A2,Typica,11.5,15,20,28,6,6,,
+        A2\u{a0},Typica,11.5,15,20,28,6,6,,
+        """,
+    )
+
+    result = run_command("plants days")
+    expect result.exit_code == 2 and result.stdout == ""
+    expect result.stderr.contains("plants: two plants are named") and result.stderr.contains("A2")
+  })
+}
+
 test "by hour, no earlier hour is corrected" with scenarios {
   plant_rows = """
     A2,Typica,11.5,15,20,28,6.7,5.6,,
