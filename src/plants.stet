@@ -1,5 +1,6 @@
 // The plants file, which has a row for each plant.
 import csv
+import unicode
 import ./sheet
 
 type Name = Text where not it.is_blank(), "can't be blank"
@@ -18,6 +19,10 @@ pub data Plant {
 }
 
 pub Plant is csv.Csv
+
+// Two names, or two varieties, are the same if their keys are. White space around a label doesn't
+// count, and nor does how its letters are stored. Case and accents do.
+pub fn label_key(label: Str) -> Text { unicode.nfc(unicode.trim(label)) }
 
 pub fn Plant.cooling_time(self) -> Duration { @cooling_minutes * 1m }
 
@@ -42,7 +47,7 @@ pub Problem is Shown {
 
 pub fn parse(text: Str) -> List<Plant> {
   // One plant in two rows would be heated twice as often as it may be.
-  claim if succeeds { result.all_distinct(plant => plant.name) }
+  claim if succeeds { result.all_distinct(plant => label_key(plant.name)) }
 
   plants = sheet.decode<Plant>(text)
   if plants.is_empty() { fail Problem.no_plants }

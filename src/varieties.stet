@@ -1,6 +1,6 @@
 // Sums up a day's totals by variety.
 import ./daily { Total, Water }
-import ./plants { Plant }
+import ./plants { Plant, label_key }
 import ./velocity { Method }
 
 // One variety's day. Only the plants that have litres are counted.
@@ -60,6 +60,12 @@ fn summary_of(variety: Str, totals: [Total]) -> Summary {
 
 // The varieties are in the order in which they first appear.
 pub fn summaries(totals: [Total], plants: [Plant]) -> List<Summary> {
+  // No variety has two rows, and every plant's has one.
+  claim result.all_distinct(summary => label_key(summary.variety))
+  claim every total in totals {
+    any summary in result { label_key(summary.variety) == label_key(plants[total.plant].variety) }
+  }
+
   totals
     .group_by(total => plants[total.plant].variety)
     .map((variety, own) => summary_of(variety, own))
