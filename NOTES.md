@@ -17,14 +17,15 @@ None.
 10. With `--zero-night`, no other night changes a zero or corrects a total.
 11. The choice of night never changes a pulse.
 12. Every row that was typed is used, or its file is refused.
+13. Labels that are the same never count as two plants or two varieties.
 
 ## Other rules
 - The line breaks that no cell may hold are LF and CR, and a heading is a cell too. An empty line,
   or a spreadsheet's blank row of just commas, isn't a row, and is skipped.
 - A night's marks cover 22:00 to 05:00, and it has the date of the evening on which it starts.
 - Every run starts with new, cold stems. Cooling doesn't carry over from the run before.
-- Two names are the same plant, or the same variety, only if they're spelled exactly alike, apart
-  from spaces and tabs around them. `A1` and `a1` are two plants, each with its own cooling time.
+- The white space around a label is what Unicode calls so, which leaves out the zero-width space.
+  Any inside a label counts. A label is printed as it was typed, less spaces and tabs around it.
 - A flow from a cap under 8 J is still printed, though noise now and then puts it 10 to 17% out.
 - A still night that's too faint to read counts against a probe, which is then `too_crooked`.
 - A probe with no zero gives flows, with `zero_night` empty and no fault.

@@ -252,7 +252,7 @@ test "by variety, each day has the mean of the plants that have litres" with sce
     """)
 }
 
-test "by variety, spelling is exact, and a blank is a variety too" with scenarios {
+test "by variety, case counts, and a blank is a variety too" with scenarios {
   plant_rows = """
     g1,Geisha,7,15,12,18,5.8,6.1,,
     x1,,9,15,20,25,6,6,,

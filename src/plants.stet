@@ -52,10 +52,11 @@ pub fn parse(text: Str) -> List<Plant> {
   plants = sheet.decode<Plant>(text)
   if plants.is_empty() { fail Problem.no_plants }
 
-  var names = Set<Text>()
+  var keys = Set<Text>()
   for plant in plants {
-    if names.has(plant.name) { fail Problem.named_twice(plant.name) }
-    names.add(plant.name)
+    key = label_key(plant.name)
+    if keys.has(key) { fail Problem.named_twice(plant.name) }
+    keys.add(key)
   }
 
   plants

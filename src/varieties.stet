@@ -58,15 +58,17 @@ fn summary_of(variety: Str, totals: [Total]) -> Summary {
   }
 }
 
-// The varieties are in the order in which they first appear.
+// The varieties are in the order in which they first appear, and spelled as they are there.
 pub fn summaries(totals: [Total], plants: [Plant]) -> List<Summary> {
   // No variety has two rows, and every plant's has one.
   claim result.all_distinct(summary => label_key(summary.variety))
   claim every total in totals {
-    any summary in result { label_key(summary.variety) == label_key(plants[total.plant].variety) }
+    any summary in result {
+      label_key(summary.variety) == label_key(plants[total.plant].variety)
+    }
   }
 
   totals
-    .group_by(total => plants[total.plant].variety)
-    .map((variety, own) => summary_of(variety, own))
+    .group_by(total => label_key(plants[total.plant].variety))
+    .map((_, own) => summary_of(plants[own[0].plant].variety, own))
 }

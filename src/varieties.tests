@@ -36,7 +36,7 @@ test "plants that drank alike have an error of nothing, and name all their metho
   expect summary.mean?.methods == :both
 }
 
-test "varieties match by exact spelling, in the order in which they first appear" {
+test "case tells varieties apart, and they come in the order in which they first appear" {
   plants = ["b", "", "B", "a", "b", ""].map(variety => Plant { ..plant("p"), variety })
   totals = List.filled_by(6, at => Total { ..total(1.0), plant: at })
   found = summaries(totals, plants).map(summary => "{summary.variety}={summary.plants}")
