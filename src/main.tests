@@ -358,6 +358,156 @@ test "by hour, no earlier hour is corrected" with scenarios {
     """)
 }
 
+const five_sunny_days = """
+  2027-01-08,100,yes,yes
+  2027-01-09,100,yes,yes
+  2027-01-10,100,yes,yes
+  2027-01-11,100,yes,yes
+  2027-01-12,100,yes,yes
+  """
+
+test "a broken probe's last hour has its fault, though no measurement ends in it" with scenarios {
+  with_tool(() => {
+    write_file("plants", plants_header + "A1,Typica,11.5,58,20,28,6,6,upper,3\n")
+    write_file("days", days_header + five_sunny_days)
+    result = run_command("plants days")
+    lines = result.stdout.lines()
+    expect result.exit_code == 0 and lines.size == 1 + 5 * 24
+    expect lines[1..4].join("\n") == """
+      2027-01-08T06:00,A1,Typica,0.7,0.10,ratio,1,,
+      2027-01-08T07:00,A1,Typica,56.2,7.30,ratio,1,,
+      2027-01-08T08:00,A1,Typica,129.5,16.81,ratio,2,,
+      """
+    expect lines[4..].all(line => line.ends_with(":00,A1,Typica,,,,0,,upper_wire"))
+  })
+}
+
+test "by day, an hour after a wire was found broken isn't filled" with scenarios {
+  expect_report("--by day", "A1,Typica,11.5,58,20,28,6,6,upper,118.5", five_sunny_days, """
+    day,plant,variety,litres,method,hours_read,hours_filled,zero_night,faults
+    2027-01-08,A1,Typica,1.533,ratio,24,0,2027-01-08,
+    2027-01-09,A1,Typica,1.674,ratio,24,0,2027-01-08,
+    2027-01-10,A1,Typica,1.661,ratio,24,0,2027-01-09,
+    2027-01-11,A1,Typica,1.666,ratio,24,0,2027-01-10,
+    2027-01-12,A1,Typica,,,23,0,2027-01-11,upper_wire
+    """)
+}
+
+test "between measurements, a broken wire or heater is repeated, and faintness isn't"
+    with scenarios {
+  plant_rows = """
+    sound,"Typica, 6"" pot",10,150,20,20,6,6,,
+    dead,Typica,10,150,20,20,6,6,heater,8
+    cut,Typica,10,90,20,20,6,6,lower,12
+    far,Typica,10,150,20,20,30,30,,
+    """
+
+  expect_report(
+    "",
+    plant_rows,
+    "2027-01-08,100,yes,yes",
+    """
+      hour,plant,variety,grams_per_hour,cm_per_hour,method,readings,zero_night,faults
+      2027-01-08T06:00,sound,"Typica, 6"" pot",0.9,0.13,ratio,1,,
+      2027-01-08T06:00,dead,Typica,0.7,0.10,ratio,1,,
+      2027-01-08T06:00,cut,Typica,0.8,0.13,ratio,1,,
+      2027-01-08T06:00,far,Typica,,,,0,,both_faint
+      2027-01-08T07:00,sound,"Typica, 6"" pot",,,,0,,
+      2027-01-08T07:00,dead,Typica,,,,0,,
+      2027-01-08T07:00,cut,Typica,52.2,7.80,ratio,1,,
+      2027-01-08T07:00,far,Typica,,,,0,,
+      2027-01-08T08:00,sound,"Typica, 6"" pot",83.0,12.40,ratio,1,,
+      2027-01-08T08:00,dead,Typica,82.5,12.31,ratio,1,,
+      2027-01-08T08:00,cut,Typica,,,,0,,
+      2027-01-08T08:00,far,Typica,,,,0,,both_faint
+      2027-01-08T09:00,sound,"Typica, 6"" pot",,,,0,,
+      2027-01-08T09:00,dead,Typica,,,,0,,
+      2027-01-08T09:00,cut,Typica,96.5,14.41,ratio,1,,
+      2027-01-08T09:00,far,Typica,,,,0,,
+      2027-01-08T10:00,sound,"Typica, 6"" pot",,,,0,,
+      2027-01-08T10:00,dead,Typica,,,,0,,
+      2027-01-08T10:00,cut,Typica,124.4,18.57,ratio,1,,
+      2027-01-08T10:00,far,Typica,,,,0,,
+      2027-01-08T11:00,sound,"Typica, 6"" pot",129.7,19.37,ratio,1,,
+      2027-01-08T11:00,dead,Typica,130.1,19.41,ratio,1,,
+      2027-01-08T11:00,cut,Typica,,,,0,,
+      2027-01-08T11:00,far,Typica,,,,0,,both_faint
+      2027-01-08T12:00,sound,"Typica, 6"" pot",,,,0,,
+      2027-01-08T12:00,dead,Typica,,,,0,,
+      2027-01-08T12:00,cut,Typica,133.6,19.94,ratio,1,,
+      2027-01-08T12:00,far,Typica,,,,0,,
+      2027-01-08T13:00,sound,"Typica, 6"" pot",123.4,18.43,ratio,1,,
+      2027-01-08T13:00,dead,Typica,123.0,18.35,ratio,1,,
+      2027-01-08T13:00,cut,Typica,122.5,18.29,ratio,1,,
+      2027-01-08T13:00,far,Typica,,,,0,,both_faint
+      2027-01-08T14:00,sound,"Typica, 6"" pot",,,,0,,
+      2027-01-08T14:00,dead,Typica,,,,0,,
+      2027-01-08T14:00,cut,Typica,,,,0,,
+      2027-01-08T14:00,far,Typica,,,,0,,
+      2027-01-08T15:00,sound,"Typica, 6"" pot",,,,0,,
+      2027-01-08T15:00,dead,Typica,,,,0,,
+      2027-01-08T15:00,cut,Typica,91.4,13.64,ratio,1,,
+      2027-01-08T15:00,far,Typica,,,,0,,
+      2027-01-08T16:00,sound,"Typica, 6"" pot",63.9,9.54,ratio,1,,
+      2027-01-08T16:00,dead,Typica,,,,0,,heater_wire
+      2027-01-08T16:00,cut,Typica,46.6,6.96,ratio,1,,
+      2027-01-08T16:00,far,Typica,,,,0,,both_faint
+      2027-01-08T17:00,sound,"Typica, 6"" pot",,,,0,,
+      2027-01-08T17:00,dead,Typica,,,,0,,heater_wire
+      2027-01-08T17:00,cut,Typica,,,,0,,
+      2027-01-08T17:00,far,Typica,,,,0,,
+      2027-01-08T18:00,sound,"Typica, 6"" pot",0.1,0.01,ratio,1,,
+      2027-01-08T18:00,dead,Typica,,,,0,,heater_wire
+      2027-01-08T18:00,cut,Typica,,,,0,,lower_wire
+      2027-01-08T18:00,far,Typica,,,,0,,both_faint
+      2027-01-08T19:00,sound,"Typica, 6"" pot",,,,0,,
+      2027-01-08T19:00,dead,Typica,,,,0,,heater_wire
+      2027-01-08T19:00,cut,Typica,,,,0,,lower_wire
+      2027-01-08T19:00,far,Typica,,,,0,,
+      2027-01-08T20:00,sound,"Typica, 6"" pot",,,,0,,
+      2027-01-08T20:00,dead,Typica,,,,0,,heater_wire
+      2027-01-08T20:00,cut,Typica,,,,0,,lower_wire
+      2027-01-08T20:00,far,Typica,,,,0,,
+      2027-01-08T21:00,sound,"Typica, 6"" pot",0.0,0.00,ratio,1,,
+      2027-01-08T21:00,dead,Typica,,,,0,,heater_wire
+      2027-01-08T21:00,cut,Typica,,,,0,,lower_wire
+      2027-01-08T21:00,far,Typica,,,,0,,both_faint
+      2027-01-08T22:00,sound,"Typica, 6"" pot",,,,0,,
+      2027-01-08T22:00,dead,Typica,,,,0,,heater_wire
+      2027-01-08T22:00,cut,Typica,,,,0,,lower_wire
+      2027-01-08T22:00,far,Typica,,,,0,,
+      2027-01-08T23:00,sound,"Typica, 6"" pot",0.2,0.02,ratio,1,,
+      2027-01-08T23:00,dead,Typica,,,,0,,heater_wire
+      2027-01-08T23:00,cut,Typica,,,,0,,lower_wire
+      2027-01-08T23:00,far,Typica,,,,0,,both_faint
+      2027-01-09T00:00,sound,"Typica, 6"" pot",,,,0,,
+      2027-01-09T00:00,dead,Typica,,,,0,,heater_wire
+      2027-01-09T00:00,cut,Typica,,,,0,,lower_wire
+      2027-01-09T00:00,far,Typica,,,,0,,
+      2027-01-09T01:00,sound,"Typica, 6"" pot",,,,0,,
+      2027-01-09T01:00,dead,Typica,,,,0,,heater_wire
+      2027-01-09T01:00,cut,Typica,,,,0,,lower_wire
+      2027-01-09T01:00,far,Typica,,,,0,,
+      2027-01-09T02:00,sound,"Typica, 6"" pot",0.0,-0.01,ratio,1,,
+      2027-01-09T02:00,dead,Typica,,,,0,,heater_wire
+      2027-01-09T02:00,cut,Typica,,,,0,,lower_wire
+      2027-01-09T02:00,far,Typica,,,,0,,both_faint
+      2027-01-09T03:00,sound,"Typica, 6"" pot",,,,0,,
+      2027-01-09T03:00,dead,Typica,,,,0,,heater_wire
+      2027-01-09T03:00,cut,Typica,,,,0,,lower_wire
+      2027-01-09T03:00,far,Typica,,,,0,,
+      2027-01-09T04:00,sound,"Typica, 6"" pot",-0.2,-0.02,ratio,1,,
+      2027-01-09T04:00,dead,Typica,,,,0,,heater_wire
+      2027-01-09T04:00,cut,Typica,,,,0,,lower_wire
+      2027-01-09T04:00,far,Typica,,,,0,,both_faint
+      2027-01-09T05:00,sound,"Typica, 6"" pot",,,,0,2027-01-08,
+      2027-01-09T05:00,dead,Typica,,,,0,,heater_wire
+      2027-01-09T05:00,cut,Typica,,,,0,,lower_wire
+      2027-01-09T05:00,far,Typica,,,,0,,
+      """,
+  )
+}
+
 test "the hourly log is the default" with scenarios {
   with_tool(() => {
     expect run_command("plants days --by hour") == run_command("plants days")
