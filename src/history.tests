@@ -1,4 +1,5 @@
 import bytes
+import random
 import ./helpers { is_near, log, plant, straight_stem }
 import ./plants { Plant }
 import ./stems { Part, Stem }
@@ -62,6 +63,26 @@ test "a correction leaves a broken wire or heater as a fault" {
   expect hours[0].zero_night is not none
   expect hours.map(hour => hour.faults) == rows.map(row => row.faults)
   expect hours[20..].all(hour => hour.flow is none and hour.faults.size == 1)
+}
+
+// A simulated wire never mends. On the big plot, even plants that cool quickly miss hours.
+test "once a wire is found broken, every hour has that fault, as logged and as corrected" {
+  set_time_limit(120s)
+  count = each(60, 1300)
+  var rng = random.new(count), plants = List<Plant>(), stems = List<Stem>()
+  for at in 0..count {
+    plants.push(Plant { ..plant("a"), cooling_minutes: rng.between(0, [59, 400][rng.below(2)]) })
+    stems.push(Stem { ..crooked, breaks: Part.all[at % 3], breaks_after_hours: 16.0 * rng.float() })
+  }
+
+  rows = log(plants, stems, ["yes,yes"])
+  for at, stem in stems {
+    (own, fault) = (List.filled_by(24, hour => rows[hour * count + at]), "{Part.all[at % 3]}_wire")
+    found = own.find_where(row => not row.faults.is_empty()) else panic("the break was missed")
+    expect F64(found + 1) > (stem.breaks_after_hours else 0.0)
+    expect own[found..].all(row => row.faults.map(shown => shown.name) == [fault])
+    expect correct(own).map(hour => hour.faults) == own.map(row => row.faults)
+  }
 }
 
 // Each sample is two bytes, so one needle's alone would take 318.
