@@ -18,6 +18,8 @@ None.
 11. The choice of night never changes a pulse.
 12. Every row that was typed is used, or its file is refused.
 13. Labels that are the same never count as two plants or two varieties.
+14. Once a wire or heater is found broken, no hour is without a fault until a later measurement gets
+    through. One that's finished has got through, even if it's too faint to give a flow.
 
 ## Other rules
 - The line breaks that no cell may hold are LF and CR, and a heading is a cell too. An empty line,
@@ -35,8 +37,8 @@ None.
   is put off until it will be. The simulated rig is never late.
 - The rig fires at most 900 pulses an hour, and of the plants that have rested, the one that has
   gone longest without a turn goes first. While every cooling time is under an hour, up to 900
-  plants are each measured in every hour after the first, and more than that share the turns evenly.
-  With over 900 plants, or any longer cooling time, some rows can have no reading and no fault.
+  plants each have a reading or a fault in every hour after the first, and more than that share the
+  turns evenly. With over 900 plants, or any longer cooling time, some rows can have neither.
 - In the hourly log, an hour's flow is the mean of its readings. An hour with none has empty cells
   for its flow and method, and never a 0.
 - A reading belongs to the hour in which it's finished, 100 seconds after its pulse. No measurement

@@ -1,6 +1,7 @@
-// What's known about each plant: its probe's zero, and this hour's warmths, readings and faults.
+// What's known about each plant: its probe's zero, how its latest measurement ended, and this
+// hour's warmths, readings and faults.
 import time
-import ./fault { Fault }
+import ./fault { Fault, depends_on_zero }
 import ./probe { Finding, Probe, Taken }
 import ./tally { Flow, Tally }
 import ./velocity { Method, Reading, Warmth }
@@ -30,15 +31,18 @@ pub type Logbook {
   pub readonly probes: List<Probe>,
   pub readonly tallies: List<Tally>,
   pub readonly warmths: List<List<Warmth>>,
-  pub readonly chosen_night: time.Date?,  // If there is one, no other night gives a zero.
+  pub readonly last_faults: List<Fault?>,  // What ended the latest measurement, in any hour.
+  pub readonly chosen_night: time.Date?,   // If there is one, no other night gives a zero.
 }
   claim @probes.size == @tallies.size and @warmths.size == @tallies.size
+  claim @last_faults.size == @tallies.size
 
 pub fn Logbook.new(count: Size, chosen_night: time.Date?) -> Logbook {
   Logbook {
     probes: List.filled(count, Probe()),
     tallies: List.filled(count, Tally()),
     warmths: List.filled(count, []),
+    last_faults: List.filled(count, none),
     chosen_night,
   }
 }
@@ -48,7 +52,8 @@ pub spec fn Logbook.differs_only_at(self, before: Logbook, plant: Size) -> Bool 
     other == plant
       or (identical(@probes[other], before.probes[other])
         and identical(@tallies[other], before.tallies[other])
-        and identical(@warmths[other], before.warmths[other]))
+        and identical(@warmths[other], before.warmths[other])
+        and @last_faults[other] == before.last_faults[other])
   }
 }
 
@@ -96,6 +101,7 @@ pub fn Logbook.record(edit self, plant: Size, warmth: Warmth, taken: Taken) -> i
   claim if (old @probes)[plant].read(warmth) fails { fails }
 
   @warmths[plant].push(warmth)
+  @last_faults[plant] = none
   if @chosen_night is none or @chosen_night == taken.day.date {
     @probes[plant].observe(warmth, taken)
   }
@@ -110,13 +116,26 @@ pub fn Logbook.record_fault(edit self, plant: Size, fault: Fault) {
   claim @tallies[plant].faults.has(fault) and @tallies[plant].has_readings_of((old @tallies)[plant])
 
   @tallies[plant].add_fault(fault)
+  @last_faults[plant] = fault
+}
+
+// This hour's faults. If none of the plant's measurements has ended in it, a wire, heater or
+// charger that stopped the latest one is taken to be broken still.
+pub fn Logbook.faults_of(self, plant: Size) -> List<Fault> {
+  if @tallies[plant].faults.is_empty()
+      and @last_faults[plant] is some(fault)
+      and not depends_on_zero(fault) {
+    return [fault]
+  }
+
+  @tallies[plant].faults
 }
 
 spec fn Row.is_from(self, book: Logbook, plant: Int) -> Bool {
   0 <= plant < book.tallies.size
     and @plant == plant
     and identical(@flow, book.tallies[plant].flow())
-    and @faults == book.tallies[plant].faults
+    and @faults == book.faults_of(plant)
     and identical(@warmths, book.warmths[plant])
     and @zero_night == book.probes[plant].zero?.night.date
 }
@@ -139,6 +158,7 @@ pub fn Logbook.end_hour(edit self, day: Day, hour: Int) -> List<Row> {
   var rows = List<Row>()
   rows.reserve(@tallies.size)
   for plant in 0..@tallies.size {
+    faults = @faults_of(plant)
     tally = replace(edit @tallies[plant], Tally())
     zero_night = @probes[plant].zero?.night.date
     finding = @probes[plant].end_hour(day, hour)
@@ -147,7 +167,7 @@ pub fn Logbook.end_hour(edit self, day: Day, hour: Int) -> List<Row> {
       plant,
       flow: tally.flow(),
       zero_night,
-      faults: tally.faults,
+      faults,
       warmths: replace(edit @warmths[plant], []),
       finding: finding.map(found => Box.of(found)),
     })
