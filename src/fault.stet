@@ -16,3 +16,8 @@ pub table depends_on_zero(fault: Fault) -> Bool {
   :upper_faint or :lower_faint or :both_faint or :too_crooked                 => true
   :upper_wire or :lower_wire or :heater_wire or :overcharged or :undercharged => false
 }
+
+// The faults of a wire, the heater or the charger are spelled out here, so as to check that table.
+pub spec fn is_from_rig(fault: Fault) -> Bool {
+  fault is :upper_wire | :lower_wire | :heater_wire | :overcharged | :undercharged
+}

@@ -1,7 +1,7 @@
 // Keeps the outcome of each of a plant's measurements, so that they can be read again once its
 // probe's first still night is known.
 import time
-import ./fault { Fault, depends_on_zero }
+import ./fault { Fault, depends_on_zero, is_from_rig }
 import ./logbook { Row }
 import ./probe { Finding, Probe }
 import ./tally { Flow, Tally }
@@ -26,12 +26,10 @@ pub fn History.new() -> History { History {} }
 pub fn History.add(edit self, row: Row) {
   claim @hours == old @hours + 1 and identical(@entries[..old @entries.size], old @entries)
 
-  // The rig's own faults are spelled out here, so as to check `depends_on_zero`.
   claim every fault in row.faults {
-    fault is not (:upper_wire | :lower_wire | :heater_wire | :overcharged | :undercharged)
-      or any entry in @entries {
-        entry.hour == old @hours and entry.event is :failed(kept) and kept == fault
-      }
+    not is_from_rig(fault) or any entry in @entries {
+      entry.hour == old @hours and entry.event is :failed(kept) and kept == fault
+    }
   }
 
   // It keeps no finding but the row's.

@@ -1,6 +1,6 @@
 // Takes one measurement of one plant, a second at a time. It's the only source of the warmth that
 // becomes a flow or a zero, and it gives none unless the heater and both needles worked throughout.
-import ./fault { Fault }
+import ./fault { Fault, is_from_rig }
 import ./heaters { Heaters, start_charging }
 import ./measurement { Measurement, Second, is_off_scale, seconds_after, seconds_before }
 import ./plants { Plant }
@@ -61,6 +61,7 @@ pub fn Lane.step(edit self, edit heaters: Heaters, plants: [Plant]) -> Warmth? {
   }
 
   // A sound probe has no fault, and a broken one has the right one.
+  claim if fails Fault(fault) { is_from_rig(fault) }
   claim every Heaters.pulse failed fault { fails Fault(own) and own == fault }
   claim if fails and Heaters.pulse never failed {
     (fails :upper_wire and @measurement.has_bad_upper())

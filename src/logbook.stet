@@ -1,7 +1,7 @@
 // What's known about each plant: its probe's zero, how its latest measurement ended, and this
 // hour's warmths, readings and faults.
 import time
-import ./fault { Fault, depends_on_zero }
+import ./fault { Fault, depends_on_zero, is_from_rig }
 import ./probe { Finding, Probe, Taken }
 import ./tally { Flow, Tally }
 import ./velocity { Method, Reading, Warmth }
@@ -57,6 +57,11 @@ pub spec fn Logbook.differs_only_at(self, before: Logbook, plant: Size) -> Bool 
   }
 }
 
+// Whether a wire, the heater or the charger ended the plant's latest measurement.
+pub spec fn Logbook.is_broken(self, plant: Int) -> Bool {
+  0 <= plant < @last_faults.size and @last_faults[plant] is some(fault) and is_from_rig(fault)
+}
+
 pub spec fn Logbook.is_blank(self) -> Bool {
   (every tally in @tallies { identical(tally, Tally()) })
     and every own in @warmths { own.is_empty() }
@@ -87,6 +92,7 @@ pub spec fn Logbook.holds_only_tonight(self, day: Day, hour: Int) -> Bool {
 pub fn Logbook.record(edit self, plant: Size, warmth: Warmth, taken: Taken) -> ignorable Reading {
   claim @differs_only_at(old self, plant)
   claim if fails { identical(@tallies, old @tallies) }
+  claim @last_faults[plant] is none
   claim identical(@warmths[plant], (old @warmths)[plant] + [warmth])
 
   // The probe is told of it unless another night was chosen.
@@ -114,6 +120,7 @@ pub fn Logbook.record(edit self, plant: Size, warmth: Warmth, taken: Taken) -> i
 pub fn Logbook.record_fault(edit self, plant: Size, fault: Fault) {
   claim @differs_only_at(old self, plant) and identical(@probes, old @probes)
   claim @tallies[plant].faults.has(fault) and @tallies[plant].has_readings_of((old @tallies)[plant])
+  claim @last_faults[plant] == fault
 
   @tallies[plant].add_fault(fault)
   @last_faults[plant] = fault
@@ -147,6 +154,12 @@ pub fn Logbook.end_hour(edit self, day: Day, hour: Int) -> List<Row> {
   claim @is_blank() and @tallies.size == old @tallies.size and result.size == @tallies.size
   claim every plant, row in result {
     row.is_from(old self, plant) and row.hour == day.hour_name(hour)
+  }
+
+  // A broken probe's hour has a fault, and a new hour doesn't mend it.
+  claim @last_faults == old @last_faults
+  claim every plant, row in result {
+    if @is_broken(plant) { not row.faults.is_empty() }
   }
 
   // If another night was chosen, this one finds nothing.

@@ -99,6 +99,17 @@ fn Logger.start_turn(edit self, plants: [Plant], now: Int) {
   @lanes[now / seconds_per_turn % lane_count] = Lane(plant, pulse_due)
 }
 
+// Whether each plant that was broken before, or has been found so since, is still taken to be,
+// unless a later measurement of it got through.
+spec fn remembers_breaks(book: Logbook, before: Logbook) -> Bool {
+  (every plant in 0..before.last_faults.size {
+    not before.is_broken(plant) or book.is_broken(plant) or Logbook.record(_, plant) called
+  })
+    and after Lane.step(lane) failed _ {
+      book.is_broken(lane.plant) or Logbook.record(_, lane.plant) called
+    }
+}
+
 fn Logger.serve(edit self, plants: [Plant], day: Day, now: Int, slot: Size) {
   proved require @is_on_schedule(plants, now, served: slot)
   claim @is_on_schedule(plants, now, served: slot + 1)
@@ -133,6 +144,8 @@ fn Logger.serve(edit self, plants: [Plant], day: Day, now: Int, slot: Size) {
       and identical(@book.probes, old @book.probes)
       and identical(@book.warmths, old @book.warmths)
   }
+
+  claim remembers_breaks(@book, old @book)
 
   // Whatever happens, other plants' results and measurements are left alone.
   claim if (old @lanes)[slot] is some(lane) {
@@ -206,6 +219,12 @@ fn Logger.log_hour(edit self, plants: [Plant], days: [Day], hour: Size) -> List<
   // No broken wire or heater that it finds is left out.
   claim every Lane.step(lane) failed fault { result[lane.plant].faults.has(fault) }
 
+  // From then on, no hour is without a fault until a later measurement gets through.
+  claim remembers_breaks(@book, old @book)
+  claim every plant, row in result {
+    if @book.is_broken(plant) { not row.faults.is_empty() }
+  }
+
   day = days[hour / 24]
   end = days.size * 86_400
   for now in hour * 3600..(hour + 1) * 3600 {
@@ -214,6 +233,7 @@ fn Logger.log_hour(edit self, plants: [Plant], days: [Day], hour: Size) -> List<
     invariant @book.holds_only_tonight(day, hour % 24) and @book.has_zeros_of(old @book)
     invariant @book.keeps_choice_of(old @book, day)
     invariant is_up_to_date(@book) and @book.tallies.size == plants.size
+    invariant remembers_breaks(@book, old @book)
 
     if now % seconds_per_turn == 0 and now + lane_seconds <= end { @start_turn(plants, now) }
 
@@ -223,6 +243,7 @@ fn Logger.log_hour(edit self, plants: [Plant], days: [Day], hour: Size) -> List<
       invariant @book.holds_only_tonight(day, hour % 24) and @book.has_zeros_of(old @book)
       invariant @book.keeps_choice_of(old @book, day)
       invariant is_up_to_date(@book) and @book.tallies.size == plants.size
+      invariant remembers_breaks(@book, old @book)
 
       @serve(plants, day, now, slot)
     }
@@ -285,6 +306,7 @@ pub fn run<E>(plants: [Plant], days: [Day], chosen_night: time.Date?, report: fn
 
   claim never uses Rig.fire except [Heaters.pulse]
   claim never uses Logbook.record except [Logger.serve]
+  claim never uses Logbook.record_fault except [Logger.serve]
   claim never uses Probe.observe except [Logbook.record]
   claim never uses Tally.add except [Logbook.record]
 
