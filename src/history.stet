@@ -10,11 +10,16 @@ import ./velocity { Method, Warmth }
 // One plant's hour, after correction.
 pub data Hour { flow: Flow?, faults: List<Fault>, zero_night: time.Date? }
 
-type Event = measured(Warmth) | failed(Fault) | found(Box<Finding>)
+type Event = measured(Warmth) | found(Box<Finding>)
 type Entry { hour: Size, event: Event }
 
-// An hour in which nothing happened has no entry, so on a crowded rig, memory goes by the pulses.
-pub type History { entries: List<Entry> = [], hours: Size = 0 }
+// The hours from..to all have this fault of a wire, the heater or the charger.
+type Outage { fault: Fault, from: Size, to: Size } where from < to
+
+// An hour in which no measurement ended takes no room, even if it repeats a fault. So on a crowded
+// rig, memory goes by the pulses.
+pub type History { entries: List<Entry> = [], outages: List<Outage> = [], hours: Size = 0 }
+  claim every outage in @outages { outage.to <= @hours }
   claim every entry in @entries { entry.hour < @hours }
   claim every later in 0..@entries.size {
     every earlier in 0..later { @entries[earlier].hour <= @entries[later].hour }
@@ -22,15 +27,36 @@ pub type History { entries: List<Entry> = [], hours: Size = 0 }
 
 pub fn History.new() -> History { History {} }
 
+spec fn covers(outages: [Outage], hour: Int, fault: Fault) -> Bool {
+  any outage in outages { outage.fault == fault and outage.from <= hour < outage.to }
+}
+
+spec fn keeps_all(outages: [Outage], before: [Outage]) -> Bool {
+  before.size <= outages.size and every at, earlier in before {
+    outages[at].fault == earlier.fault
+      and outages[at].from == earlier.from
+      and outages[at].to >= earlier.to
+  }
+}
+
+fn add_outage(edit outages: List<Outage>, hour: Size, fault: Fault) {
+  if edit outages.last() is some(last) and last.fault == fault and last.to == hour {
+    last.to += 1
+  } else {
+    outages.push(Outage { fault, from: hour, to: hour + 1 })
+  }
+}
+
 // Call this with the plant's row for each hour of the run, in order.
 pub fn History.add(edit self, row: Row) {
   claim @hours == old @hours + 1 and identical(@entries[..old @entries.size], old @entries)
 
+  // The rig's own faults are kept, and no earlier one is lost.
   claim every fault in row.faults {
-    not is_from_rig(fault) or any entry in @entries {
-      entry.hour == old @hours and entry.event is :failed(kept) and kept == fault
-    }
+    if is_from_rig(fault) { covers(@outages, old @hours, fault) }
   }
+
+  claim keeps_all(@outages, old @outages)
 
   // It keeps no finding but the row's.
   claim every entry in @entries[old @entries.size..] {
@@ -40,7 +66,7 @@ pub fn History.add(edit self, row: Row) {
   hour = @hours
   for warmth in row.warmths { @entries.push(Entry { hour, event: :measured(warmth) }) }
   for fault in row.faults {
-    if not depends_on_zero(fault) { @entries.push(Entry { hour, event: :failed(fault) }) }
+    if not depends_on_zero(fault) { add_outage(edit @outages, hour, fault) }
   }
 
   if row.finding is some(finding) { @entries.push(Entry { hour, event: :found(finding) }) }
@@ -71,16 +97,12 @@ fn read_hour(entries: [Entry], edit probe: Probe) -> Hour {
   }
 
   claim every Probe.read failed fault { result.faults.has(fault) }
-  claim every entry in entries {
-    if entry.event is :failed(fault) { result.faults.has(fault) }
-  }
 
   zero_night = probe.zero?.night.date
   var tally = Tally()
   for entry in entries {
     match entry.event {
       :measured(warmth) => tally.add(probe.read(warmth)) catch fault { tally.add_fault(fault) }
-      :failed(fault) => tally.add_fault(fault)
       :found(finding) => probe.apply(finding.value)
     }
   }
@@ -101,22 +123,23 @@ pub fn History.corrected(self) -> List<Hour> {
   }
 
   // A correction never hides a broken wire or heater, which would let its hour be filled.
-  claim result.size == @hours and every entry in @entries {
-    if entry.event is :failed(fault) { result[entry.hour].faults.has(fault) }
+  claim result.size == @hours and every outage in @outages {
+    every hour in outage.from..outage.to { result[hour].faults.has(outage.fault) }
   }
 
   var probe = @first_probe(), hours = List<Hour>(), from = 0
   for hour in 0..@hours {
     invariant hours.size == hour and 0 <= from <= @entries.size
     invariant every at, entry in @entries { (at < from) == (entry.hour < hour) }
-    invariant every entry in @entries[..from] {
-      if entry.event is :failed(fault) { hours[entry.hour].faults.has(fault) }
-    }
 
     var to = from
     while to < @entries.size and @entries[to].hour == hour { to += 1 }
     hours.push(read_hour(@entries[from..to], edit probe))
     from = to
+  }
+
+  for outage in @outages {
+    for hour in outage.from..outage.to { hours[hour].faults.push_unique(outage.fault) }
   }
 
   hours

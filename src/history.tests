@@ -90,3 +90,19 @@ test "a measurement is kept as a few numbers" {
   warmth = log([plant("a")], [crooked], ["no,no"])[0].warmths[0]
   expect bytes.memory_size(Entry { hour: 0, event: :measured(warmth) }) is some(..=64)
 }
+
+fn row_with(faults: [Fault]) -> Row {
+  Row { hour: "", plant: 0, flow: none, zero_night: none, faults }
+}
+
+test "each hour gets back just the rig's faults that it had" (hours: List<List<Fault>>) {
+  rows = hours.map(faults => row_with(faults))
+  expect correct(rows).map(hour => Set.of(hour.faults))
+    == hours.map(faults => Set.of(faults.filter(fault => not depends_on_zero(fault))))
+}
+
+test "a fault that's repeated takes no more room" {
+  var history = History()
+  for _ in 0..1000 { history.add(row_with([:heater_wire])) }
+  expect history.entries.size + history.outages.size == 1
+}
