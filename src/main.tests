@@ -508,6 +508,25 @@ test "between measurements, a broken wire or heater is repeated, and faintness i
   )
 }
 
+fn alternating_plants(count: Size) -> Text {
+  plants_header
+    + List.filled_by(count, at => "{at},{["A", "B"][at % 2]},10,15,20,28,6,6,,\n").join("")
+}
+
+test "a plot of 901 plants gets a warning, and its usual report" with scenarios {
+  set_time_limit(120s)
+  with_tool(() => {
+    write_file("plants", alternating_plants(901))
+    expect run_command("plants days --by variety") == CommandResult {
+      exit_code: 0,
+      stdout: report.variety_header
+        + "2027-01-08,A,1.428,0.001,ratio,451,0,0\n2027-01-08,B,1.428,0.001,ratio,450,0,0\n",
+      stderr: "sapflow: warning: there are 901 plants, and the rig fires at most 900 pulses an hour, "
+        + "so some hours go unread\n",
+    }
+  })
+}
+
 test "the hourly log is the default" with scenarios {
   with_tool(() => {
     expect run_command("plants days --by hour") == run_command("plants days")
