@@ -85,6 +85,13 @@ fn run(options: Options) {
     }
   }
 
+  // Whatever the report, a plot that's too big for the rig gets one warning before any output.
+  claim before io.with_stdout(_) {
+    last plants.parse returned plot and Log.line.calls.size == Int(plot.size > 900)
+  }
+
+  claim before Log.line(_) { io.with_stdout never called }
+
   claim before Simulation.new(plot, hidden, days, seed) {
     last plants.parse returned parsed
       and identical(plot, parsed)
