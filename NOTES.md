@@ -39,6 +39,8 @@ None.
   gone longest without a turn goes first. While every cooling time is under an hour, up to 900
   plants each have a reading or a fault in every hour after the first, and more than that share the
   turns evenly. With over 900 plants, or any longer cooling time, some rows can have neither.
+- The warning for over 900 plants goes by their number alone, whatever their cooling times. Input
+  that's refused gets no warning.
 - In the hourly log, an hour's flow is the mean of its readings. An hour with none has empty cells
   for its flow and method, and never a 0.
 - A reading belongs to the hour in which it's finished, 100 seconds after its pulse. No measurement

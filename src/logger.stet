@@ -19,6 +19,7 @@ const seconds_per_turn = 4
 const lane_seconds = seconds_before + seconds_after
 const lane_count = lane_seconds / seconds_per_turn
 const slot_time = 1s / lane_count
+pub const pulses_per_hour = 3600 / seconds_per_turn
 
 // Before this, the last pulse's warmth would bend the baseline, however short the cooling time is.
 const least_rest = 10m

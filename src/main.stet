@@ -9,7 +9,7 @@ import system
 import time
 import ./daily
 import ./history { History }
-import ./logger
+import ./logger { pulses_per_hour }
 import ./plants
 import ./report
 import ./rig { Rig }
@@ -111,6 +111,12 @@ fn run(options: Options) {
   days = weather.parse(weather_text) catch e { fail Failure.bad_input("{options.weather}: {e}") }
   if options.zero_night is some(date) {
     weather.check_still_night(days, date) catch e { fail Failure.bad_input("--zero-night: {e}") }
+  }
+
+  if plot.size > pulses_per_hour {
+    Log.line(
+      "sapflow: warning: there are {plot.size} plants, and the rig fires at most {pulses_per_hour} pulses an hour, so some hours go unread"
+    )
   }
 
   io.with_stdout(print => {

@@ -16,7 +16,8 @@ date,sun_percent,night_humid,night_windless
 2027-01-09,100,yes,yes
 END
 
-"$PROGRAM" plants.csv weather.csv > out.csv
+"$PROGRAM" plants.csv weather.csv > out.csv 2> err
+test ! -s err
 
 # On the second day, each plant has a flow and a method in every hour, and no fault. The hours add
 # up to the area under the simulated half sine wave.
@@ -66,6 +67,16 @@ test "$(grep -c '^2027-01-0[89],p[0-9]*,Typica,[0-9].*,2027-01-09,$' chosen.csv)
 grep -v '^2027-01-10T05' out.csv > earlier.csv
 grep -v '^2027-01-10T05' chosen.csv | cmp - earlier.csv
 test "$(grep -c '^2027-01-10T05.*,2027-01-08,$' chosen.csv)" = 900
+
+# One more plant brings one warning, ahead of any report, but not of a refusal.
+{ cat plants.csv; echo extra,Typica,10,15,20,28,6,6,,; } > big.csv
+for grouping in hour day variety; do
+  "$PROGRAM" big.csv weather.csv --by $grouping > both 2>&1
+  test "$(grep -n 'at most 900 pulses an hour' both | cut -d: -f1)" = 1
+done
+
+"$PROGRAM" big.csv weather.csv --zero-night 2027-01-10 2> err || test $? = 2
+test "$(cat err)" = "sapflow: --zero-night: the weather file has no row for 2027-01-10"
 
 code=0
 "$PROGRAM" missing weather.csv 2> err || code=$?
