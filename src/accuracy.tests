@@ -1,14 +1,33 @@
 // Checks days' litres against what the simulated plants drank, and the limit that README.md gives.
 import math { pi }
+import random
 import ./daily { Total }
 import ./helpers { is_near, plant, sunny_days }
 import ./history { History }
 import ./logger
-import ./plants { Plant }
+import ./plants { Plant, Thousandths }
 import ./rig { Rig }
 import ./simulation { Simulation }
 import ./stems { Stem }
 import ./weather { Day }
+
+const readme: Str = embed "../README.md"
+
+// The rows of its table, from the shortest cooling time.
+table Band | label: Str           | least_minutes: Int | most_minutes: Int {
+  quick    | "15 minutes"         | 0                  | 15
+  hourly   | "10 to 59 minutes"   | 16                 | 59
+  slow     | "60 to 90 minutes"   | 60                 | 90
+  slower   | "91 to 119 minutes"  | 91                 | 119
+  slowest  | "120 to 179 minutes" | 120                | 179
+}
+
+// How many litres off a day may be, by the last cell of the band's row.
+fn Band.limit(self, truth: F64) -> F64 {
+  row = readme.lines().first_where(line => line.starts_with("| {@label} |")) else panic("no row")
+  cell = row.trim_suffix("% |").cut_last(' ').1 else panic("no limit")
+  truth * (cell.to_float() else panic("no percentage")) / 100.0
+}
 
 fn totals_of(plot: [Plant], stems: [Stem], days: [Day], seed: Int) -> List<List<Total>> {
   var histories = List.filled(plot.size, History())
@@ -34,5 +53,42 @@ test "a slow plant's litres are within the limit, though they're 25% off" {
   water = totals_of([slow], [stem], days, seed: 76)[1][0].water else panic("the day has no litres")
   truth = true_litres(slow, stem, days[1])
   expect water.litres.to_fixed(3) == "0.294" and truth.to_fixed(3) == "0.235"
-  expect is_near(water.litres, truth, truth * 0.16)
+  expect is_near(water.litres, truth, Band.slowest.limit(truth))
+}
+
+// Half are as hard to read as the limit allows, with the least cap and both needles far out.
+fn drawn_plant(edit rng: random.Rng, band: Band) -> (Plant, Stem) {
+  is_hard = rng.below(2) == 0
+  drawn = Plant {
+    ..plant("a"),
+    sapwood_cm2: F64(rng.between(1, 200)),
+    cooling_minutes: rng.between(band.least_minutes, band.most_minutes),
+    cap_joules: Thousandths.units(if is_hard { 8000 } else { rng.between(8000, 20_000) }),
+  }
+
+  stem = Stem {
+    noon_cm_per_hour: [0.0, 5.0, 25.0, 300.0][rng.below(4)] * rng.float(),
+    upper_mm: if is_hard { 6.8 } else { 5.2 + 1.6 * rng.float() },
+    lower_mm: if is_hard { [5.2, 6.8][rng.below(2)] } else { 5.2 + 1.6 * rng.float() },
+  }
+
+  (drawn, stem)
+}
+
+test "drawn plants' litres are within the limit, down to no flow" {
+  set_time_limit(120s)
+  count = each(200, 900)
+  var rng = random.new(count), days = sunny_days(["no,no", "yes,yes", "yes,no", "yes,yes"])
+  days[1].sun_percent = 40
+  days[3].sun_percent = rng.between(40, 100)
+  bands = List.filled_by(count, at => Band.all[at % Band.all.size])
+  drawn = bands.map(band => drawn_plant(edit rng, band))
+  (plot, stems) = (drawn.map(pair => pair.0), drawn.map(pair => pair.1))
+  for number, totals in totals_of(plot, stems, days, seed: count) {
+    for at, total in totals {
+      water = total.water else panic("a day has no litres")
+      truth = true_litres(plot[at], stems[at], days[number])
+      expect is_near(water.litres, truth, bands[at].limit(truth))
+    }
+  }
 }
