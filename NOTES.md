@@ -10,7 +10,7 @@ None.
 4. Only nights marked humid and windless may change a probe's zero, or correct a total.
 5. A broken wire or heater shows up as a fault, and never as a flow or another plant's trouble.
 6. The flow that's printed is close to what the plant drank, however the day warms or cools. For
-   a day with filled hours, the limit is README.md's account of what filling costs.
+   a day's litres, down to no flow, the limit is README.md's: a percentage plus litres per cm².
 7. A measurement keeps only a few running sums, and never its samples.
 8. A day's litres cover all 24 hours or are left empty, and an hour with a fault is never filled.
 9. The choice of report never changes a pulse.

@@ -13,20 +13,25 @@ import ./weather { Day }
 
 const readme: Str = embed "../README.md"
 
-// The rows of its table, from the shortest cooling time.
-table Band | label: Str           | least_minutes: Int | most_minutes: Int {
-  quick    | "15 minutes"         | 0                  | 15
-  hourly   | "10 to 59 minutes"   | 16                 | 59
-  slow     | "60 to 90 minutes"   | 60                 | 90
-  slower   | "91 to 119 minutes"  | 91                 | 119
-  slowest  | "120 to 179 minutes" | 120                | 179
+// The rows of its table, and the cooling times for which every day has litres.
+table Band | label: Str                                | least_minutes: Int | most_minutes: Int {
+  quick    | "Up to 15 minutes, with up to 200 plants" | 0                  | 15
+  hourly   | "Up to 59 minutes"                        | 16                 | 59
+  slow     | "60 to 90 minutes"                        | 60                 | 90
+  slower   | "91 to 119 minutes"                       | 91                 | 119
+  slowest  | "120 minutes or more"                     | 120                | 179
 }
 
 // How many litres off a day may be, by the last cell of the band's row.
-fn Band.limit(self, truth: F64) -> F64 {
+fn Band.limit(self, litres: F64, sapwood_cm2: F64) -> F64 {
   row = readme.lines().first_where(line => line.starts_with("| {@label} |")) else panic("no row")
-  cell = row.trim_suffix("% |").cut_last(' ').1 else panic("no limit")
-  truth * (cell.to_float() else panic("no percentage")) / 100.0
+  [.., percent, "+", per_cm2, "litres", "per", "cm²", "|"] =
+    row.words().list() else panic("no limit")
+  (some(share), some(noise)) = (percent.trim_suffix("%").to_float(), per_cm2.to_float()) else {
+    panic("the limit isn't in numbers")
+  }
+
+  litres * share / 100.0 + noise * sapwood_cm2
 }
 
 fn totals_of(plot: [Plant], stems: [Stem], days: [Day], seed: Int) -> List<List<Total>> {
@@ -53,7 +58,7 @@ test "a slow plant's litres are within the limit, though they're 25% off" {
   water = totals_of([slow], [stem], days, seed: 76)[1][0].water else panic("the day has no litres")
   truth = true_litres(slow, stem, days[1])
   expect water.litres.to_fixed(3) == "0.294" and truth.to_fixed(3) == "0.235"
-  expect is_near(water.litres, truth, Band.slowest.limit(truth))
+  expect is_near(water.litres, truth, Band.slowest.limit(truth, slow.sapwood_cm2))
 }
 
 // Half are as hard to read as the limit allows, with the least cap and both needles far out.
@@ -78,9 +83,11 @@ fn drawn_plant(edit rng: random.Rng, band: Band) -> (Plant, Stem) {
 test "drawn plants' litres are within the limit, down to no flow" {
   set_time_limit(120s)
   count = each(200, 900)
-  var rng = random.new(count), days = sunny_days(["no,no", "yes,yes", "yes,no", "yes,yes"])
+  var rng = random.new(count)
+  var days = sunny_days(["no,no", "yes,yes", "yes,no", "yes,yes", "no,yes", "no,no"])
   days[1].sun_percent = 40
   days[3].sun_percent = rng.between(40, 100)
+  days[5].sun_percent = rng.between(0, 10)
   bands = List.filled_by(count, at => Band.all[at % Band.all.size])
   drawn = bands.map(band => drawn_plant(edit rng, band))
   (plot, stems) = (drawn.map(pair => pair.0), drawn.map(pair => pair.1))
@@ -88,7 +95,11 @@ test "drawn plants' litres are within the limit, down to no flow" {
     for at, total in totals {
       water = total.water else panic("a day has no litres")
       truth = true_litres(plot[at], stems[at], days[number])
-      expect is_near(water.litres, truth, bands[at].limit(truth))
+      around = days[max(number - 1, 0)..min(number + 2, days.size)]
+      thirstiest = around.map(day => true_litres(plot[at], stems[at], day)).max() else truth
+      litres = if around.any(day => day.sun_percent < 40) { thirstiest } else { truth }
+      band = if count > 200 and bands[at] is :quick { Band.hourly } else { bands[at] }
+      expect is_near(water.litres, truth, band.limit(litres, plot[at].sapwood_cm2))
     }
   }
 }
