@@ -82,3 +82,12 @@ test "quoted commas and doubled quotes lose no row" (layout: Layout) {
   expect_plants(rows, Layout { ..layout, notes_heading: :quoted_comma })
   expect_days(rows, Layout { ..layout, notes_heading: :doubled_quote })
 }
+
+test "a line break is reported by the line on which its cell starts" {
+  (cell, ending) = (each(Cell.all.filter(cell => cell.value is none)), each("\n", "\r\n"))
+  header = "date,sun_percent,night_humid,night_windless"
+  expect weather.parse("{header},{cell.typed}{ending}") fails LineBreak { line: 1 }
+  expect weather.parse(
+    "{header},notes{ending}{ending}2027-01-08,9,no,no,{cell.typed}{ending}"
+  ) fails LineBreak { line: 3 }
+}
