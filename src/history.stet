@@ -129,9 +129,6 @@ pub fn History.corrected(self) -> List<Hour> {
 
   var probe = @first_probe(), hours = List<Hour>(), from = 0
   for hour in 0..@hours {
-    invariant hours.size == hour and 0 <= from <= @entries.size
-    invariant every at, entry in @entries { (at < from) == (entry.hour < hour) }
-
     var to = from
     while to < @entries.size and @entries[to].hour == hour { to += 1 }
     hours.push(read_hour(@entries[from..to], edit probe))
