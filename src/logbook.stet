@@ -129,6 +129,10 @@ pub fn Logbook.record_fault(edit self, plant: Size, fault: Fault) {
 // This hour's faults. If none of the plant's measurements has ended in it, a wire, heater or
 // charger that stopped the latest one is taken to be broken still.
 pub fn Logbook.faults_of(self, plant: Size) -> List<Fault> {
+  // A repeat never takes the place of the hour's own faults, and is never a faint one.
+  claim result == @tallies[plant].faults
+    or (@tallies[plant].faults.is_empty() and @is_broken(plant))
+
   if @tallies[plant].faults.is_empty()
       and @last_faults[plant] is some(fault)
       and not depends_on_zero(fault) {
