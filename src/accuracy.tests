@@ -2,12 +2,9 @@
 import math { pi }
 import random
 import ./daily { Total }
-import ./helpers { is_near, plant, sunny_days }
+import ./helpers { Trial, days_with, is_near, plant }
 import ./history { History }
-import ./logger
 import ./plants { Plant, Thousandths }
-import ./rig { Rig }
-import ./simulation { Simulation }
 import ./stems { Stem }
 import ./weather { Day }
 
@@ -34,13 +31,10 @@ fn Band.limit(self, litres: F64, sapwood_cm2: F64) -> F64 {
   litres * share / 100.0 + noise * sapwood_cm2
 }
 
-fn totals_of(plot: [Plant], stems: [Stem], days: [Day], seed: Int) -> List<List<Total>> {
-  var histories = List.filled(plot.size, History())
-  with Rig = Simulation(plot, stems, days, seed) {
-    logger.run(plot, days, none, rows => for row in rows { histories[row.plant].add(row) })
-  }
-
-  daily.totals(histories, plot, days.size)
+fn totals_of(trial: Trial) -> List<List<Total>> {
+  var histories = List.filled(trial.plants.size, History())
+  for row in trial.log() { histories[row.plant].add(row) }
+  daily.totals(histories, trial.plants, trial.days.size)
 }
 
 // Half a sine wave by day, and a steady trickle on a night that's dry or windy.
@@ -53,9 +47,9 @@ fn true_litres(plant: Plant, stem: Stem, day: Day) -> F64 {
 test "a slow plant's litres are within the limit, though they're 25% off" {
   slow = Plant { ..plant("A1"), sapwood_cm2: 11.5, cooling_minutes: 175, cap_joules: 8 }
   stem = Stem { noon_cm_per_hour: 10.0, upper_mm: 6.7, lower_mm: 5.6 }
-  var days = sunny_days(["yes,yes", "yes,yes", "yes,yes"])
-  days[1].sun_percent = 40
-  water = totals_of([slow], [stem], days, seed: 76)[1][0].water else panic("the day has no litres")
+  days = days_with(["100,yes,yes", "40,yes,yes", "100,yes,yes"])
+  totals = totals_of(Trial { plants: [slow], stems: [stem], days, seed: 76 })
+  water = totals[1][0].water else panic("the day has no litres")
   truth = true_litres(slow, stem, days[1])
   expect water.litres.to_fixed(3) == "0.294" and truth.to_fixed(3) == "0.235"
   expect is_near(water.litres, truth, Band.slowest.limit(truth, slow.sapwood_cm2))
@@ -84,14 +78,12 @@ test "drawn plants' litres are within the limit, down to no flow" {
   set_time_limit(120s)
   count = each(200, 900)
   var rng = random.new(count)
-  var days = sunny_days(["no,no", "yes,yes", "yes,no", "yes,yes", "no,yes", "no,no"])
-  days[1].sun_percent = 40
-  days[3].sun_percent = rng.between(40, 100)
-  days[5].sun_percent = rng.between(0, 10)
+  (hazy, dull) = ("{rng.between(40, 100)},yes,yes", "{rng.between(0, 10)},no,no")
+  days = days_with(["100,no,no", "40,yes,yes", "100,yes,no", hazy, "100,no,yes", dull])
   bands = List.filled_by(count, at => Band.all[at % Band.all.size])
   drawn = bands.map(band => drawn_plant(edit rng, band))
   (plot, stems) = (drawn.map(pair => pair.0), drawn.map(pair => pair.1))
-  for number, totals in totals_of(plot, stems, days, seed: count) {
+  for number, totals in totals_of(Trial { plants: plot, stems, days, seed: count }) {
     for at, total in totals {
       water = total.water else panic("a day has no litres")
       truth = true_litres(plot[at], stems[at], days[number])

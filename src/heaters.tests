@@ -1,16 +1,9 @@
 import runtime
 import sim
 import tasks
-import ./helpers { plant, straight_stem, sunny_days }
+import ./helpers { Trial, plant, straight_stem, sunny_trial }
 import ./plants { Joules }
-import ./simulation { Simulation }
 import ./stems { Stem }
-
-fn bench(plants: [Plant], stems: [Stem], charger_gain: F64 = 1.0) -> Simulation {
-  var simulation = Simulation(plants, stems, sunny_days(["no,no"]), 1)
-  simulation.charger_gain = charger_gain
-  simulation
-}
 
 fn charge_and_pulse(edit heaters: Heaters, plants: [Plant], at: Size, time: Duration) {
   Rig.wait_until(time - rig.charging_time)
@@ -22,17 +15,20 @@ fn charge_and_pulse(edit heaters: Heaters, plants: [Plant], at: Size, time: Dura
 // The simulation panics if a pulse is over its cap.
 test "any cap gets a pulse from a sound charger" (cap_joules: Joules) {
   plants = [Plant { ..plant("a"), cap_joules }]
-  var heaters = Heaters(1), simulation = bench(plants, [straight_stem(0.0)])
-  with Rig = edit simulation { charge_and_pulse(edit heaters, plants, 0, 1m) }
+  var heaters = Heaters(1)
+  with Rig = sunny_trial(plants, [straight_stem(0.0)]).simulation() {
+    charge_and_pulse(edit heaters, plants, 0, 1m)
+  }
+
   expect heaters.last_pulses[0] == 1m + 10ms
 }
 
 test "a charger that overshoots or falls short fires nothing" {
   (gain, expected) = each((1.01, Fault.overcharged), (9.0, :overcharged), (0.4, :undercharged))
   plants = [Plant { ..plant("a"), cap_joules: 10 }]
-  var heaters = Heaters(1), simulation = bench(plants, [straight_stem(0.0)], gain)
-  var found: Fault? = none
-  with Rig = edit simulation {
+  trial = Trial { ..sunny_trial(plants, [straight_stem(0.0)]), charger_gain: gain }
+  var heaters = Heaters(1), found: Fault? = none
+  with Rig = trial.simulation() {
     charge_and_pulse(edit heaters, plants, 0, 1m) catch fault { found = fault }
   }
 
@@ -42,8 +38,9 @@ test "a charger that overshoots or falls short fires nothing" {
 // It reads 65.5 V, which 1,000 J would allow, but it holds 108 V and 1,516 J.
 test "a capacitor that reads off the scale is overcharged, however high the cap" {
   plants = [Plant { ..plant("a"), cap_joules: 1000 }]
-  var heaters = Heaters(1), simulation = bench(plants, [straight_stem(0.0)], charger_gain: 9.0)
-  with Rig = edit simulation {
+  trial = Trial { ..sunny_trial(plants, [straight_stem(0.0)]), charger_gain: 9.0 }
+  var heaters = Heaters(1)
+  with Rig = trial.simulation() {
     start_charging(plants[0])
     Rig.wait_until(1m)
     expect heaters.pulse(plants, 0) fails :overcharged
@@ -53,8 +50,8 @@ test "a capacitor that reads off the scale is overcharged, however high the cap"
 test "what a broken heater left in the capacitor doesn't reach the next plant" {
   plants = [plant("sturdy"), Plant { ..plant("seedling"), cap_joules: 2 }]
   stems = [Stem { ..straight_stem(0.0), breaks: :heater }, straight_stem(0.0)]
-  var heaters = Heaters(2), simulation = bench(plants, stems)
-  with Rig = edit simulation {
+  var heaters = Heaters(2)
+  with Rig = sunny_trial(plants, stems).simulation() {
     expect charge_and_pulse(edit heaters, plants, 0, 60s) fails :heater_wire
     charge_and_pulse(edit heaters, plants, 1, 63020ms)
   }
@@ -66,8 +63,8 @@ test "what a broken heater left in the capacitor doesn't reach the next plant" {
 fn pulse_twice(gap: Duration) -> Text? {
   tasks.isolated(() => {
     plants = [plant("a")]
-    var heaters = Heaters(1), simulation = bench(plants, [straight_stem(0.0)])
-    with Rig = edit simulation {
+    var heaters = Heaters(1)
+    with Rig = sunny_trial(plants, [straight_stem(0.0)]).simulation() {
       charge_and_pulse(edit heaters, plants, 0, 1m)
       charge_and_pulse(edit heaters, plants, 0, 1m + gap)
     }

@@ -29,29 +29,61 @@ pub fn straight_stem(noon_cm_per_hour: F64) -> Stem {
   Stem { noon_cm_per_hour, upper_mm: 6.0, lower_mm: 6.0 }
 }
 
-// Sunny days from 2027-01-01, with each night's marks for humid and windless, as in "yes,no".
-pub fn sunny_days(nights: [Str]) -> List<Day> {
+// Days from 2027-01-01, with each one's sun and its night's marks for humid and windless, as in
+// "40,yes,no".
+pub fn days_with(rows: [Str]) -> List<Day> {
   var text = "date,sun_percent,night_humid,night_windless\n"
-  for at, marks in nights { text.add("2027-01-{(at + 1).zero_pad(2)},100,{marks}\n") }
+  for at, row in rows { text.add("2027-01-{(at + 1).zero_pad(2)},{row}\n") }
   weather.parse(text) catch e { panic("{e}") }
 }
 
-// The hourly rows of a simulated run on those days.
+// The same in full sun, so only the marks are given, as in "yes,no".
+pub fn sunny_days(nights: [Str]) -> List<Day> {
+  rows = nights.map(marks => "100,{marks}")
+  days_with(rows.map(row => row[..]))
+}
+
+// All that decides a simulated run.
+pub data Trial {
+  plants: List<Plant>,
+  stems: List<Stem>,
+  days: List<Day>,
+  chosen_night: time.Date? = none,
+  seed: Int = 1,
+  charger_gain: F64 = 1.0,
+  has_noise: Bool = true,
+}
+
+pub fn sunny_trial(plants: [Plant], stems: [Stem], nights: [Str] = ["no,no"]) -> Trial {
+  Trial { plants, stems, days: sunny_days(nights) }
+}
+
+pub fn Trial.simulation(self) -> Simulation {
+  var simulation = Simulation(@plants, @stems, @days, @seed)
+  simulation.charger_gain = @charger_gain
+  if not @has_noise { simulation.noise_millikelvins = 0.0 }
+  simulation
+}
+
+// Runs the logger on the caller's rig, which may wrap the simulation.
+pub fn Trial.log_on_rig(self) -> List<Row> {
+  var rows = List<Row>()
+  logger.run(@plants, @days, @chosen_night, hour => rows.extend(hour))
+  rows
+}
+
+pub fn Trial.log(self) -> List<Row> {
+  with Rig = @simulation() { @log_on_rig() }
+}
+
+// The hourly rows of a sunny trial.
 pub fn log(
   plants: [Plant],
   stems: [Stem],
   nights: [Str],
-  charger_gain: F64 = 1.0,
   chosen_night: time.Date? = none,
 ) -> List<Row> {
-  days = sunny_days(nights)
-  var simulation = Simulation(plants, stems, days, 1), rows = List<Row>()
-  simulation.charger_gain = charger_gain
-  with Rig = edit simulation {
-    logger.run(plants, days, chosen_night, hour => rows.extend(hour))
-  }
-
-  rows
+  Trial { ..sunny_trial(plants, stems, nights), chosen_night }.log()
 }
 
 pub fn rows_of(rows: [Row], plant: Size) -> List<Row> { rows.filter(row => row.plant == plant) }

@@ -1,12 +1,11 @@
-import ./helpers { plant, straight_stem, sunny_days }
-import ./simulation { Simulation }
+import ./helpers { plant, straight_stem, sunny_trial }
 import ./stems { Part, Stem }
 
 // Takes a measurement whose pulse is a minute into the run.
 fn measure(edit heaters: Heaters, stem: Stem) -> Warmth {
   plants = [plant("a")]
   var lane = Lane(0, pulse_due: 60)
-  with Rig = Simulation(plants, [stem], sunny_days(["no,no"]), 1) {
+  with Rig = sunny_trial(plants, [stem]).simulation() {
     loop {
       Rig.wait_until(1m + lane.second * 1s)
       if lane.step(edit heaters, plants) is some(warmth) { return warmth }

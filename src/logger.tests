@@ -5,10 +5,9 @@ import math { pi }
 import random
 import time
 import ./fault { Fault }
-import ./helpers { is_near, log, plant, rows_of, straight_stem, sunny_days }
+import ./helpers { Trial, is_near, log, plant, rows_of, straight_stem, sunny_days, sunny_trial }
 import ./measurement { Measurement }
 import ./plants { Thousandths }
-import ./simulation { Simulation }
 import ./stems { Part, Stem }
 
 fn Row.speed(self) -> F64 { @flow?.cm_per_hour else panic("there's no flow at {@hour}") }
@@ -65,15 +64,6 @@ test "still sap isn't logged as a fast flow when the lower needle is out of reac
   expect rows.all(row => row.flow is none and row.faults == [Fault.lower_faint])
 }
 
-// Without noise, a plant's rows depend on nothing but its own stem and its turns at the rig.
-fn quiet_log(plants: [Plant], stems: [Stem]) -> List<Row> {
-  days = sunny_days(["yes,yes"])
-  var simulation = Simulation(plants, stems, days, 1), rows = List<Row>()
-  simulation.noise_millikelvins = 0.0
-  with Rig = edit simulation { run(plants, days, none, hour => rows.extend(hour)) }
-  rows
-}
-
 // There are 41 plants, so the last lane hands the capacitor back to the first, with the least time
 // to spare. A broken heater leaves a charge in it that's ten times the next plant's cap.
 test "breaking every other probe changes nothing at all for the rest" {
@@ -93,7 +83,9 @@ test "breaking every other probe changes nothing at all for the rest" {
     }
   })
 
-  (expected, actual) = (quiet_log(plants, sound), quiet_log(plants, damaged))
+  // Without noise, a plant's rows depend on nothing but its own stem and its turns at the rig.
+  quiet = Trial { ..sunny_trial(plants, sound, ["yes,yes"]), has_noise: false }
+  (expected, actual) = (quiet.log(), Trial { ..quiet, stems: damaged }.log())
   for at, row in actual {
     if row.plant % 2 == 0 { expect row == expected[at] }
   }
@@ -107,7 +99,7 @@ test "breaking every other probe changes nothing at all for the rest" {
 }
 
 test "a runaway charger costs the readings, and not the plant" {
-  rows = log([plant("a")], [straight_stem(20.0)], ["no,no"], charger_gain: 1.5)
+  rows = Trial { ..sunny_trial([plant("a")], [straight_stem(20.0)]), charger_gain: 1.5 }.log()
   expect rows.all(row => row.flow is none and row.faults == [Fault.overcharged])
 }
 
@@ -270,10 +262,9 @@ Stalling is Rig {
 
 test "a pulse that comes late puts off the next one, and the log goes on" {
   delay = each(59s, 61s, 10m, 40m)
-  (plants, days) = ([plant("a")], sunny_days(["no,no"]))
-  var rows = List<Row>()
-  with Rig = Simulation(plants, [straight_stem(20.0)], days, 1) {
-    with Rig = Stalling { delay } { run(plants, days, none, hour => rows.extend(hour)) }
+  trial = sunny_trial([plant("a")], [straight_stem(20.0)])
+  rows = with Rig = trial.simulation() {
+    with Rig = Stalling { delay } { trial.log_on_rig() }
   }
 
   expect rows.size == 24
@@ -353,13 +344,10 @@ Recording is Rig {
   }
 }
 
-fn pulses_of(plants: [Plant], stems: [Stem], chosen_night: time.Date?) -> List<Text> {
-  days = sunny_days(three_still_nights)
+fn pulses_of(trial: Trial) -> List<Text> {
   var recording = Recording {}
-  with Rig = Simulation(plants, stems, days, 1) {
-    with Rig = edit recording {
-      run(plants, days, chosen_night, _ => {})
-    }
+  with Rig = trial.simulation() {
+    with Rig = edit recording { _ = trial.log_on_rig() }
   }
 
   recording.notes
@@ -378,9 +366,10 @@ test "the choice of night never changes a pulse" {
     stems.push(if at % 4 == 0 { breaking } else { stem })
   }
 
-  usual = pulses_of(plants, stems, none)
+  trial = sunny_trial(plants, stems, three_still_nights)
+  usual = pulses_of(trial)
   expect usual.size > 4000
   for day in 1..=3 {
-    expect pulses_of(plants, stems, time.Date.of(2027, 1, day)) == usual
+    expect pulses_of(Trial { ..trial, chosen_night: time.Date.of(2027, 1, day) }) == usual
   }
 }

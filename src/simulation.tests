@@ -1,10 +1,10 @@
 import runtime
 import sim
 import tasks
-import ./helpers { is_near, plant, straight_stem, sunny_days }
+import ./helpers { is_near, plant, straight_stem, sunny_days, sunny_trial }
 
 fn one_stem(stem: Stem) -> Simulation {
-  Simulation([plant("a")], [stem], sunny_days(["yes,yes"]), 1)
+  sunny_trial([plant("a")], [stem], ["yes,yes"]).simulation()
 }
 
 fn pulse_at(time: Duration) {
@@ -87,7 +87,7 @@ test "it stops a logger that misuses it or harms a plant" {
   tasks.isolated(() => {
     // A full capacitor holds 18.72 J.
     plants = [Plant { ..plant("a"), cap_joules: if misuse is :over_cap { 18.719 } else { 18.721 } }]
-    with Rig = Simulation(plants, [straight_stem(0.0)], sunny_days(["no,no"]), 1) { commit(misuse) }
+    with Rig = sunny_trial(plants, [straight_stem(0.0)]).simulation() { commit(misuse) }
   }) catch _ {
     complaint = runtime.last_stop()?.message else ""
   }
