@@ -1,5 +1,7 @@
 // What the tests of several modules share.
 import time
+import ./daily { Total, Water }
+import ./fault { Fault }
 import ./history { Hour }
 import ./logbook { Row }
 import ./logger
@@ -9,6 +11,14 @@ import ./simulation { Simulation }
 import ./stems { Stem }
 import ./tally { Flow }
 import ./weather { Day }
+
+// The input files' headings. The logger reads only the first five of the plants file's.
+pub const logger_columns = "name,variety,sapwood_cm2,cooling_minutes,cap_joules"
+
+pub const plants_columns =
+  logger_columns + ",noon_cm_per_hour,upper_mm,lower_mm,breaks,breaks_after_hours"
+
+pub const weather_columns = "date,sun_percent,night_humid,night_windless"
 
 pub fn is_near(actual: F64, expected: F64, tolerance: F64) -> Bool {
   (actual - expected).abs() <= tolerance
@@ -32,7 +42,7 @@ pub fn straight_stem(noon_cm_per_hour: F64) -> Stem {
 // Days from 2027-01-01, with each one's sun and its night's marks for humid and windless, as in
 // "40,yes,no".
 pub fn days_with(rows: [Str]) -> List<Day> {
-  var text = "date,sun_percent,night_humid,night_windless\n"
+  var text = "{weather_columns}\n"
   for at, row in rows { text.add("2027-01-{(at + 1).zero_pad(2)},{row}\n") }
   weather.parse(text) catch e { panic("{e}") }
 }
@@ -87,6 +97,18 @@ pub fn log(
 }
 
 pub fn rows_of(rows: [Row], plant: Size) -> List<Row> { rows.filter(row => row.plant == plant) }
+
+pub fn speed_of(flow: Flow?) -> F64 { flow?.cm_per_hour else panic("there's no flow") }
+
+// A stand-in for the first plant's first hour.
+pub fn row_with(flow: Flow? = none, faults: [Fault] = []) -> Row {
+  Row { hour: "2027-01-01T06:00", plant: 0, flow, zero_night: none, faults }
+}
+
+// A stand-in for a plant's day, with no zero and no fault.
+pub fn total_with(water: Water?, plant: Size = 0) -> Total {
+  Total { plant, water, hours_read: 23, hours_filled: 1, zero_night: none, faults: [] }
+}
 
 // A word for each hour. A number is a flow, by the peak if a p follows it and otherwise by the
 // ratio, and _ is an hour with no reading. A ! at the end adds a fault.

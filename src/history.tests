@@ -1,6 +1,6 @@
 import bytes
 import random
-import ./helpers { is_near, log, plant, straight_stem }
+import ./helpers { is_near, log, plant, row_with, speed_of, straight_stem }
 import ./plants { Plant }
 import ./stems { Part, Stem }
 
@@ -14,16 +14,14 @@ fn as_logged(row: Row) -> Hour {
   Hour { flow: row.flow, faults: row.faults, zero_night: row.zero_night }
 }
 
-fn Hour.speed(self) -> F64 { @flow?.cm_per_hour else panic("there's no flow") }
-
 const crooked = Stem { noon_cm_per_hour: 45.0, upper_mm: 6.9, lower_mm: 5.4 }
 
 test "the first still night corrects the numbers and methods before it" {
   rows = log([plant("a")], [crooked], ["no,no", "yes,yes"])
   hours = correct(rows)
-  expect rows[5].flow?.methods == :ratio and as_logged(rows[5]).speed() < 42.0
-  expect hours[5].flow?.methods == :peak and is_near(hours[5].speed(), 44.5, 1.0)
-  expect is_near(hours[20].speed(), 3.6, 0.1) and is_near(hours[44].speed(), 0.0, 0.1)
+  expect rows[5].flow?.methods == :ratio and speed_of(rows[5].flow) < 42.0
+  expect hours[5].flow?.methods == :peak and is_near(speed_of(hours[5].flow), 44.5, 1.0)
+  expect is_near(speed_of(hours[20].flow), 3.6, 0.1) and is_near(speed_of(hours[44].flow), 0.0, 0.1)
   expect hours.size == 48 and hours.all(hour => hour.zero_night == time.Date.of(2027, 1, 2))
 }
 
@@ -91,18 +89,14 @@ test "a measurement is kept as a few numbers" {
   expect bytes.memory_size(Entry { hour: 0, event: :measured(warmth) }) is some(..=64)
 }
 
-fn row_with(faults: [Fault]) -> Row {
-  Row { hour: "", plant: 0, flow: none, zero_night: none, faults }
-}
-
 test "each hour gets back just the rig's faults that it had" (hours: List<List<Fault>>) {
-  rows = hours.map(faults => row_with(faults))
+  rows = hours.map(faults => row_with(faults: faults))
   expect correct(rows).map(hour => Set.of(hour.faults))
     == hours.map(faults => Set.of(faults.filter(fault => not depends_on_zero(fault))))
 }
 
 test "a fault that's repeated takes no more room" {
   var history = History()
-  for _ in 0..1000 { history.add(row_with([:heater_wire])) }
+  for _ in 0..1000 { history.add(row_with(faults: [:heater_wire])) }
   expect history.entries.size + history.outages.size == 1
 }

@@ -1,6 +1,5 @@
 // Which labels are the same is written out here by hand, so as to check `label_key`.
-import ./daily { Total }
-import ./helpers { plant }
+import ./helpers { logger_columns, plant, total_with }
 import ./plants { Plant }
 import ./varieties
 
@@ -35,8 +34,7 @@ fn Label.typed(self) -> Text {
 test "names are refused just if two are the same, and otherwise keep their spelling" (
   labels: Labels,
 ) {
-  text = "name,variety,sapwood_cm2,cooling_minutes,cap_joules\n"
-    + labels.map(label => "{label.typed()},v,9,15,12\n").join("")
+  text = "{logger_columns}\n" + labels.map(label => "{label.typed()},v,9,15,12\n").join("")
   if Set.of(labels.map(label => label.word)).size < labels.size {
     expect plants.parse(text) fails :named_twice(_)
   } else {
@@ -46,10 +44,7 @@ test "names are refused just if two are the same, and otherwise keep their spell
 
 test "each variety has one row, which is spelled as its first plant has it" (labels: Labels) {
   plot = labels.map(label => Plant { ..plant("p"), variety: label.typed() })
-  totals = List.filled_by(plot.size, at => {
-    Total { plant: at, water: none, hours_read: 0, hours_filled: 0, zero_night: none, faults: [] }
-  })
-
+  totals = List.filled_by(plot.size, at => total_with(none, plant: at))
   expect varieties.summaries(totals, plot).map(row => "{row.variety}={row.left_out}")
     == labels.group_by(label => label.word).map((_, own) => "{own[0].typed()}={own.size}")
 }

@@ -5,12 +5,12 @@ import math { pi }
 import random
 import time
 import ./fault { Fault }
-import ./helpers { Trial, is_near, log, plant, rows_of, straight_stem, sunny_days, sunny_trial }
+import ./helpers {
+  Trial, is_near, log, plant, rows_of, speed_of, straight_stem, sunny_days, sunny_trial,
+}
 import ./measurement { Measurement }
 import ./plants { Thousandths }
 import ./stems { Part, Stem }
-
-fn Row.speed(self) -> F64 { @flow?.cm_per_hour else panic("there's no flow at {@hour}") }
 
 // How far the warmth travels on a sunny day, which is the area under half a sine wave.
 fn sunny_day_cm(noon_cm_per_hour: F64) -> F64 { noon_cm_per_hour * 24.0 / pi }
@@ -23,9 +23,9 @@ test "a day's flow is close to what the stem carried, from a trickle to a torren
   for at, speed in speeds {
     own = rows_of(rows, at)
     carried = sunny_day_cm(speed)
-    expect is_near(own.sum(row => row.speed()), carried, 0.5 + carried * 0.02)
-    expect is_near(own[5].speed(), speed * 0.989, 0.1 + speed * 0.03)  // From 11:00 to noon.
-    expect own[13..].all(row => is_near(row.speed(), 0.0, 0.1))
+    expect is_near(own.sum(row => speed_of(row.flow)), carried, 0.5 + carried * 0.02)
+    expect is_near(speed_of(own[5].flow), speed * 0.989, 0.1 + speed * 0.03)  // From 11:00 to noon.
+    expect own[13..].all(row => is_near(speed_of(row.flow), 0.0, 0.1))
   }
 }
 
@@ -54,7 +54,7 @@ test "a broken probe gives its fault and no flow, and its neighbor carries on" {
 
   neighbor = rows_of(rows, cases.size)
   expect neighbor.all(row => row.faults.is_empty())
-  expect is_near(neighbor.sum(row => row.speed()), sunny_day_cm(12.0), 2.0)
+  expect is_near(neighbor.sum(row => speed_of(row.flow)), sunny_day_cm(12.0), 2.0)
 }
 
 // An upper needle that's too near is warmest early, just as it would be in fast sap.
@@ -120,7 +120,7 @@ test "900 plants, which fill every lane, each get their own flow every hour" {
   expect rows[..900].count(row => row.flow is none) == 39
   expect rows[900..].all(row => row.flow?.readings == 1)
   for row in rows[20 * 900..21 * 900] {
-    expect is_near(row.speed(), F64(row.plant % 7) * 0.8, 0.25)
+    expect is_near(speed_of(row.flow), F64(row.plant % 7) * 0.8, 0.25)
   }
 }
 
@@ -155,10 +155,12 @@ test "a crooked probe is wrong until a still night, and right by both methods af
   expect rows[..71].all(row => row.zero_night is none)
   expect rows[71..].all(row => row.zero_night == time.Date.of(2027, 1, 3))
 
-  expect rows[5].speed() < 65.0 and rows[70].speed() < -3.0
+  expect speed_of(rows[5].flow) < 65.0 and speed_of(rows[70].flow) < -3.0
   for day in 3..5 {
-    expect is_near(rows[day * 24 + 5].speed(), 79.1, 1.0)
-    expect is_near(rows[day * 24 + 20].speed(), 6.4, 0.1)  // The night's own flow isn't zeroed.
+    expect is_near(speed_of(rows[day * 24 + 5].flow), 79.1, 1.0)
+
+    // The night's own flow isn't zeroed.
+    expect is_near(speed_of(rows[day * 24 + 20].flow), 6.4, 0.1)
   }
 }
 
@@ -205,7 +207,7 @@ test "once a still night has passed, a flow is either close or withheld with a f
         expect not row.faults.is_empty()
       } else {
         measured += 1
-        expect (row.speed() - truth).abs() <= 1.0 + truth * 0.05
+        expect (speed_of(row.flow) - truth).abs() <= 1.0 + truth * 0.05
       }
     }
   }
@@ -296,7 +298,7 @@ test "what the chosen night finds holds from 05:00 on, and no other night finds 
 
   // Until then, they're read as straight.
   expect rows[..2 * from].all(row => row.zero_night is none and row.faults.is_empty())
-  expect bent[from - 1].speed() < -3.0 and is_near(bent[from].speed(), 0.0, 0.1)
+  expect speed_of(bent[from - 1].flow) < -3.0 and is_near(speed_of(bent[from].flow), 0.0, 0.1)
   expect bent[from..].all(row => row.zero_night == chosen_night)
   expect far[from..].all(row => row.flow is none and row.faults == [Fault.too_crooked])
 }

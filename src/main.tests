@@ -1,14 +1,12 @@
 // These tests run the real main on a simulated machine.
 import random
 import server/scenarios { CommandResult, run_command, start_command, write_file }
-import ./helpers { log, sunny_days }
+import ./helpers { log, plants_columns, sunny_days, weather_columns }
 import ./model
 
-const plants_header = "name,variety,sapwood_cm2,cooling_minutes,cap_joules,"
-  + "noon_cm_per_hour,upper_mm,lower_mm,breaks,breaks_after_hours\n"
-
+const plants_header = plants_columns + "\n"
 const two_plants = plants_header + "a,Typica,10,15,20,20,6,6,,\nb,Geisha,8,15,20,20,6,6,upper,1.5\n"
-const days_header = "date,sun_percent,night_humid,night_windless\n"
+const days_header = weather_columns + "\n"
 const one_day = days_header + "2027-01-08,100,yes,yes\n"
 
 fn with_tool(scene: fn()) {
@@ -95,7 +93,7 @@ test "ditto marks in an unused column don't lose the weather's last day" with sc
     write_file(
       "days",
       """
-        date,sun_percent,night_humid,night_windless,notes
+        {weather_columns},notes
         2027-01-08,100,yes,yes,clear
         2027-01-09,100,yes,yes,"
         2027-01-10,100,yes,yes,"

@@ -1,4 +1,6 @@
-const header = "name,variety,sapwood_cm2,cooling_minutes,cap_joules\n"
+import ./helpers { logger_columns }
+
+const header = logger_columns + "\n"
 
 test "a row gives a plant" {
   plants = parse("{header}A1, Geisha, 4.18, 15, 12.5\n")

@@ -1,11 +1,7 @@
-import ./helpers { plant }
+import ./helpers { plant, row_with, total_with }
 import ./tally { Flow }
 
 const new_year = time.Date.of(2027, 1, 1) else panic("it is a date")
-
-fn row_with(flow: Flow?) -> Row {
-  Row { hour: "2027-01-01T06:00", plant: 0, flow, zero_night: none, faults: [] }
-}
 
 test "a flow is printed with its method" {
   (methods, label) = each((tally.Methods.ratio, "ratio"), (:peak, "peak"), (:both, "ratio+peak"))
@@ -18,24 +14,16 @@ test "a flow that rounds to nothing has no sign" {
 }
 
 test "an hour with no reading has its faults and no number" {
-  row = Row { ..row_with(none), faults: [:heater_wire, :upper_wire] }
+  row = row_with(faults: [:heater_wire, :upper_wire])
   expect hourly([row], [plant("a")]) == "2027-01-01T06:00,a,Typica,,,,0,,heater_wire upper_wire\n"
 }
 
 test "a name can't break the table" {
-  expect hourly([row_with(none)], [plant("a,b")]) == "2027-01-01T06:00,\"a,b\",Typica,,,,0,,\n"
+  expect hourly([row_with()], [plant("a,b")]) == "2027-01-01T06:00,\"a,b\",Typica,,,,0,,\n"
 }
 
 test "litres have three decimals, and no sign if they round to nothing" {
   (litres, cell) = each((-0.0004, "0.000"), (-0.0006, "-0.001"), (12.0, "12.000"))
-  total = Total {
-    plant: 0,
-    water: daily.Water { litres, methods: :peak },
-    hours_read: 23,
-    hours_filled: 1,
-    zero_night: none,
-    faults: [],
-  }
-
+  total = total_with(Water { litres, methods: :peak })
   expect by_day(new_year, [total], [plant("a")]) == "2027-01-01,a,Typica,{cell},peak,23,1,,\n"
 }

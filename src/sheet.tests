@@ -1,3 +1,4 @@
+import ./helpers { plants_columns, weather_columns }
 import ./plants
 import ./stems
 import ./weather
@@ -32,13 +33,9 @@ fn is_good(rows: [TypedRow], layout: Layout) -> Bool {
 }
 
 fn expect_plants(rows: [TypedRow], layout: Layout) {
-  text = layout.file(
-    "name,variety,sapwood_cm2,cooling_minutes,cap_joules,"
-      + "noon_cm_per_hour,upper_mm,lower_mm,breaks,breaks_after_hours",
-    List.filled_by(rows.size, at => {
-      "p{at},{rows[at].label.typed},9,15,12,{at},6,6,,,{rows[at].note.typed}"
-    }),
-  )
+  text = layout.file(plants_columns, List.filled_by(rows.size, at => {
+    "p{at},{rows[at].label.typed},9,15,12,{at},6,6,,,{rows[at].note.typed}"
+  }))
 
   if not is_good(rows, layout) {
     expect plants.parse(text) fails
@@ -55,12 +52,9 @@ fn expect_plants(rows: [TypedRow], layout: Layout) {
 }
 
 fn expect_days(rows: [TypedRow], layout: Layout) {
-  text = layout.file(
-    "site,date,sun_percent,night_humid,night_windless",
-    List.filled_by(rows.size, at => {
-      "{rows[at].label.typed},2027-01-{10 + at},{at},yes,no,{rows[at].note.typed}"
-    }),
-  )
+  text = layout.file("site,{weather_columns}", List.filled_by(rows.size, at => {
+    "{rows[at].label.typed},2027-01-{10 + at},{at},yes,no,{rows[at].note.typed}"
+  }))
 
   if is_good(rows, layout) {
     expect weather.parse(text).map(day => Int(day.sun_percent))
@@ -85,9 +79,8 @@ test "quoted commas and doubled quotes lose no row" (layout: Layout) {
 
 test "a line break is reported by the line on which its cell starts" {
   (cell, ending) = (each(Cell.all.filter(cell => cell.value is none)), each("\n", "\r\n"))
-  header = "date,sun_percent,night_humid,night_windless"
-  expect weather.parse("{header},{cell.typed}{ending}") fails LineBreak { line: 1 }
+  expect weather.parse("{weather_columns},{cell.typed}{ending}") fails LineBreak { line: 1 }
   expect weather.parse(
-    "{header},notes{ending}{ending}2027-01-08,9,no,no,{cell.typed}{ending}"
+    "{weather_columns},notes{ending}{ending}2027-01-08,9,no,no,{cell.typed}{ending}"
   ) fails LineBreak { line: 3 }
 }

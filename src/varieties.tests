@@ -1,15 +1,11 @@
 import time
-import ./helpers { is_near, plant }
+import ./helpers { is_near, plant, total_with }
 import ./tally { Methods }
 
 fn total(litres: F64?, methods: Methods = :ratio, is_zeroed: Bool = true) -> Total {
   Total {
-    plant: 0,
-    water: litres.map(known => Water { litres: known, methods }),
-    hours_read: 24,
-    hours_filled: 0,
+    ..total_with(litres.map(known => Water { litres: known, methods })),
     zero_night: if is_zeroed { time.Date.of(2027, 1, 1) } else { none },
-    faults: [],
   }
 }
 

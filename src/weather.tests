@@ -1,4 +1,6 @@
-const header = "date,sun_percent,night_humid,night_windless\n"
+import ./helpers { weather_columns }
+
+const header = weather_columns + "\n"
 
 test "a night is still only if it has both marks" {
   days = parse(
