@@ -1,15 +1,14 @@
 // These tests run the real main on a simulated machine.
-import random
 import server/scenarios { CommandResult, run_command, start_command, write_file }
-import ./helpers { log, plants_columns, sunny_days, weather_columns }
-import ./model
+import ./helpers { plants_columns, weather_columns }
 
-const plants_header = plants_columns + "\n"
+pub const plants_header = plants_columns + "\n"
+pub const days_header = weather_columns + "\n"
 const two_plants = plants_header + "a,Typica,10,15,20,20,6,6,,\nb,Geisha,8,15,20,20,6,6,upper,1.5\n"
-const days_header = weather_columns + "\n"
 const one_day = days_header + "2027-01-08,100,yes,yes\n"
 
-fn with_tool(scene: fn()) {
+// Runs the scene on a machine that has the files "plants" and "days".
+pub fn with_tool(scene: fn()) {
   scenarios.run(main, autostart: false, files: [("plants", two_plants), ("days", one_day)], scene)
 }
 
@@ -755,66 +754,5 @@ test "a chosen night that isn't humid and windless is bad input" with scenarios 
     write_file("days", one_day + "2027-01-09,100,{marks}\n")
     expect run_command("plants days --by {grouping} --zero-night 2027-01-09")
       == refusal("--zero-night: the night of 2027-01-09 isn't marked both humid and windless")
-  })
-}
-
-// Many of these are weak, too crooked, slow to cool or bound to break.
-fn random_plant_rows(seed: Int) -> Text {
-  var rng = random.new(seed), text = ""
-  for at in 0..60 {
-    variety = ["Typica", "typica", "Geisha", "", "rare{at}"][rng.below(5)]
-    cooling = [15, rng.between(55, 200), rng.between(55, 200), rng.between(200, 1500)][rng.below(4)]
-    cap = [rng.between(3, 8), 12, 20][rng.below(3)]
-    speed = 300.0 * rng.float().powi(3)
-    (upper, lower) = (3.8 + 4.4 * rng.float(), 3.8 + 4.4 * rng.float())
-    part = ["upper", "lower", "heater"][rng.below(3)]
-    breaks = if rng.below(4) == 0 { "{part},{96.0 * rng.float()}" } else { "," }
-    text.add(
-      "p{at},{variety},{rng.between(1, 30)},{cooling},{cap},{speed},{upper},{lower},{breaks}\n"
-    )
-  }
-
-  text
-}
-
-// The model starts from a run of its own, so a report that changed a pulse would differ from it.
-test "the reports by day and by variety agree with a plain model" with scenarios {
-  set_time_limit(120s)
-  (seed, nights) = each(
-    (1, ["no,no", "yes,yes", "yes,yes", "no,no"]),
-    (2, ["yes,yes", "yes,yes", "no,yes", "yes,yes"]),
-    (3, ["yes,no", "no,yes", "no,no", "yes,yes"]),
-    (4, ["yes,no", "no,yes", "no,no", "no,no"]),
-  )
-
-  text = plants_header + random_plant_rows(seed)
-  (plot, days) = (plants.parse(text), sunny_days(nights))
-  (by_day, by_variety) = model.reports(log(plot, stems.parse(text), nights), plot, days)
-  day_rows = List.filled_by(days.size, at => "{days[at].date},100,{nights[at]}\n")
-  with_tool(() => {
-    write_file("plants", text)
-    write_file("days", days_header + day_rows.join(""))
-    expect run_command("plants days --by day").stdout == report.daily_header + by_day
-    expect run_command("plants days --by variety").stdout == report.variety_header + by_variety
-  })
-}
-
-// Here the model starts from a run with no night chosen, so the choice can't have changed a pulse.
-test "with a night chosen, those reports still agree with the model" with scenarios {
-  set_time_limit(120s)
-  (seed, number) = each((5, 0), (6, 2), (7, 3))
-  nights: [Str; 4] = ["yes,yes", "no,yes", "yes,yes", "yes,yes"]
-  text = plants_header + random_plant_rows(seed)
-  (plot, days) = (plants.parse(text), sunny_days(nights))
-  date = days[number].date
-  rows = model.with_only_night(log(plot, stems.parse(text), nights), date)
-  (by_day, by_variety) = model.reports(rows, plot, days)
-  day_rows = List.filled_by(days.size, at => "{days[at].date},100,{nights[at]}\n")
-  with_tool(() => {
-    write_file("plants", text)
-    write_file("days", days_header + day_rows.join(""))
-    command = "plants days --zero-night {date}"
-    expect run_command("{command} --by day").stdout == report.daily_header + by_day
-    expect run_command("{command} --by variety").stdout == report.variety_header + by_variety
   })
 }

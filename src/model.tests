@@ -1,9 +1,15 @@
-// The reports by day and by variety, worked out slowly from the ticket's words and the hourly rows.
-// It shares only the logger and the probe with the real code.
+// The reports by day and by variety, worked out slowly from the hourly rows by the rules in
+// README.md and NOTES.md. The model shares only the logger and the probe with the real code.
+import random
 import time
+import server/scenarios { run_command, write_file }
+import ./helpers { log, sunny_days }
 import ./logbook { Row }
+import ./main { days_header, plants_header, with_tool }
 import ./plants { Plant }
 import ./probe { Probe }
+import ./report
+import ./stems
 import ./weather { Day }
 
 // An hour's grams or a day's litres, and the names of the methods behind them.
@@ -107,12 +113,12 @@ fn variety_line(day: Day, variety: Str, own: [ModelDay]) -> Text {
 }
 
 // Takes the rows of a run with no night chosen, and forgets what all the other nights found.
-pub fn with_only_night(rows: [Row], date: time.Date) -> List<Row> {
+fn with_only_night(rows: [Row], date: time.Date) -> List<Row> {
   rows.map(row => if row.finding?.night.date == date { row } else { Row { ..row, finding: none } })
 }
 
 // The two reports, without their headers. No name or variety may need quotes.
-pub fn reports(rows: [Row], plants: [Plant], days: [Day]) -> (Text, Text) {
+fn reports(rows: [Row], plants: [Plant], days: [Day]) -> (Text, Text) {
   hours = List.filled_by(plants.size, plant => {
     own = rows.filter(row => row.plant == plant)
     with_gaps_filled(List.filled_by(own.size, at => corrected_hour(own, at, plants[plant])))
@@ -131,4 +137,55 @@ pub fn reports(rows: [Row], plants: [Plant], days: [Day]) -> (Text, Text) {
   }
 
   (by_day, by_variety)
+}
+
+// Many of these are weak, too crooked, slow to cool or bound to break.
+fn random_plant_rows(seed: Int) -> Text {
+  var rng = random.new(seed), text = ""
+  for at in 0..60 {
+    variety = ["Typica", "typica", "Geisha", "", "rare{at}"][rng.below(5)]
+    cooling = [15, rng.between(55, 200), rng.between(55, 200), rng.between(200, 1500)][rng.below(4)]
+    cap = [rng.between(3, 8), 12, 20][rng.below(3)]
+    speed = 300.0 * rng.float().powi(3)
+    (upper, lower) = (3.8 + 4.4 * rng.float(), 3.8 + 4.4 * rng.float())
+    part = ["upper", "lower", "heater"][rng.below(3)]
+    breaks = if rng.below(4) == 0 { "{part},{96.0 * rng.float()}" } else { "," }
+    text.add(
+      "p{at},{variety},{rng.between(1, 30)},{cooling},{cap},{speed},{upper},{lower},{breaks}\n"
+    )
+  }
+
+  text
+}
+
+// The model starts from a run of its own, with no night chosen. So if the choice of report or of
+// night changed a pulse, the two would differ.
+test "the reports by day and by variety agree with a plain model" with scenarios {
+  set_time_limit(120s)
+  (seed, nights, chosen_night) = each(
+    (1, ["no,no", "yes,yes", "yes,yes", "no,no"], none),
+    (2, ["yes,yes", "yes,yes", "no,yes", "yes,yes"], none),
+    (3, ["yes,no", "no,yes", "no,no", "yes,yes"], none),
+    (4, ["yes,no", "no,yes", "no,no", "no,no"], none),
+    (5, ["yes,yes", "no,yes", "yes,yes", "yes,yes"], time.Date.of(2027, 1, 1)),
+    (6, ["yes,yes", "no,yes", "yes,yes", "yes,yes"], time.Date.of(2027, 1, 3)),
+    (7, ["yes,yes", "no,yes", "yes,yes", "yes,yes"], time.Date.of(2027, 1, 4)),
+  )
+
+  text = plants_header + random_plant_rows(seed)
+  (plot, days) = (plants.parse(text), sunny_days(nights))
+  var rows = log(plot, stems.parse(text), nights), command = "plants days"
+  if chosen_night is some(date) {
+    rows = with_only_night(rows, date)
+    command.add(" --zero-night {date}")
+  }
+
+  (by_day, by_variety) = reports(rows, plot, days)
+  day_rows = List.filled_by(days.size, at => "{days[at].date},100,{nights[at]}\n")
+  with_tool(() => {
+    write_file("plants", text)
+    write_file("days", days_header + day_rows.join(""))
+    expect run_command("{command} --by day").stdout == report.daily_header + by_day
+    expect run_command("{command} --by variety").stdout == report.variety_header + by_variety
+  })
 }
