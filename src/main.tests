@@ -5,7 +5,7 @@ import ./helpers { plants_columns, weather_columns }
 pub const plants_header = plants_columns + "\n"
 pub const days_header = weather_columns + "\n"
 const two_plants = plants_header + "a,Typica,10,15,20,20,6,6,,\nb,Geisha,8,15,20,20,6,6,upper,1.5\n"
-const one_day = days_header + "2027-01-08,100,yes,yes\n"
+pub const one_day = days_header + "2027-01-08,100,yes,yes\n"
 
 // Runs the scene on a machine that has the files "plants" and "days".
 pub fn with_tool(scene: fn()) {
@@ -43,63 +43,6 @@ test "the seed chooses the noise" with scenarios {
   with_tool(() => {
     expect run_command("plants days --seed 7") == run_command("plants days --seed 7")
     expect run_command("plants days --seed 7") != run_command("plants days --seed 8")
-  })
-}
-
-fn refusal(message: Str) -> CommandResult {
-  CommandResult { exit_code: 2, stderr: "sapflow: {message}\n" }
-}
-
-test "bad input is refused before anything is printed" with scenarios {
-  with_tool(() => {
-    expect run_command("plants x") == refusal("x: no such file or folder")
-    write_file("bad", plants_header)
-    expect run_command("bad days") == refusal("bad: there are no plants")
-    write_file("bad", plants_header + "a,Typica,10,15,20,20,1,6,,\n")
-    expect run_command("bad days") == refusal("bad: upper_mm: has to be from 3 to 100, on line 2")
-    write_file("bad", plants_header + "a,Typica,10,15,20,20,6,6,,3\n")
-    expect run_command("bad days") == refusal("bad: breaks_after_hours needs breaks, on line 2")
-    write_file("bad", one_day + "2027-01-10,100,yes,yes\n")
-    expect run_command("plants bad")
-      == refusal("bad: the date 2027-01-10 isn't the day after the row above it")
-  })
-}
-
-fn line_break_refusal(file: Str, line: Int) -> CommandResult {
-  refusal(
-    "{file}: a cell has a line break or an unclosed quote, on line {line} "
-      + "(write out the values in place of any ditto marks)"
-  )
-}
-
-test "ditto marks don't merge two plants into one" with scenarios {
-  with_tool(() => {
-    write_file(
-      "plants",
-      plants_header + """
-        A1,Typica,11.5,15,20,28,6,6,,
-        A2,",12,15,20,20,6,6,,
-        A3,",16,15,20,70,6,6,,
-        """,
-    )
-
-    expect run_command("plants days --by day") == line_break_refusal("plants", 3)
-  })
-}
-
-test "ditto marks in an unused column don't lose the weather's last day" with scenarios {
-  with_tool(() => {
-    write_file(
-      "days",
-      """
-        {weather_columns},notes
-        2027-01-08,100,yes,yes,clear
-        2027-01-09,100,yes,yes,"
-        2027-01-10,100,yes,yes,"
-        """,
-    )
-
-    expect run_command("plants days --by day") == line_break_refusal("days", 3)
   })
 }
 
@@ -301,22 +244,6 @@ test "by variety, neither a no-break space nor how an accent is stored splits on
   )
 }
 
-test "a no-break space doesn't make a second plant of the same name" with scenarios {
-  with_tool(() => {
-    write_file(
-      "plants",
-      plants_header + """
-        A2,Typica,11.5,15,20,28,6,6,,
-        A2\u{a0},Typica,11.5,15,20,28,6,6,,
-        """,
-    )
-
-    result = run_command("plants days")
-    expect result.exit_code == 2 and result.stdout == ""
-    expect result.stderr.contains("plants: two plants are named") and result.stderr.contains("A2")
-  })
-}
-
 test "by hour, no earlier hour is corrected" with scenarios {
   plant_rows = """
     A2,Typica,11.5,15,20,28,6.7,5.6,,
@@ -355,7 +282,7 @@ test "by hour, no earlier hour is corrected" with scenarios {
     """)
 }
 
-const five_sunny_days = """
+pub const five_sunny_days = """
   2027-01-08,100,yes,yes
   2027-01-09,100,yes,yes
   2027-01-10,100,yes,yes
@@ -527,13 +454,6 @@ test "a plot of 901 plants gets a warning, and its usual report" with scenarios 
 test "the hourly log is the default" with scenarios {
   with_tool(() => {
     expect run_command("plants days --by hour") == run_command("plants days")
-  })
-}
-
-test "any other report is bad input" with scenarios {
-  with_tool(() => {
-    result = run_command("plants days --by {each("week", "Day", "d", "")}")
-    expect result.exit_code == 2 and result.stdout == "" and result.stderr.contains("--by")
   })
 }
 
@@ -728,31 +648,4 @@ test "by variety, a probe that missed the chosen night is unzeroed" with scenari
     2027-01-10,Typica,0.814,,ratio,1,0,2
     2027-01-10,Geisha,0.484,,ratio,1,0,1
     """)
-}
-
-test "a chosen night that isn't a date is bad input" with scenarios {
-  date = each("2027-02-30", "2027-1-8", "2027-01-08T22:00", "tonight", "")
-  with_tool(() => {
-    result = run_command("plants days --by day --zero-night {date}")
-    expect result.exit_code == 2 and result.stdout == "" and result.stderr.contains("--zero-night")
-  })
-}
-
-// The last night ends on the 13th, but it's the 12th's.
-test "a chosen night that has no row is bad input" with scenarios {
-  date = each("2027-01-13", "2027-01-07", "2028-01-10", "9999-12-31")
-  with_tool(() => {
-    write_file("days", days_header + trial_days)
-    expect run_command("plants days --zero-night {date}")
-      == refusal("--zero-night: the weather file has no row for {date}")
-  })
-}
-
-test "a chosen night that isn't humid and windless is bad input" with scenarios {
-  (marks, grouping) = (each("yes,no", "no,yes", "no,no"), each(Grouping.all))
-  with_tool(() => {
-    write_file("days", one_day + "2027-01-09,100,{marks}\n")
-    expect run_command("plants days --by {grouping} --zero-night 2027-01-09")
-      == refusal("--zero-night: the night of 2027-01-09 isn't marked both humid and windless")
-  })
 }
