@@ -61,6 +61,26 @@ test "the seed chooses the noise" with scenarios {
   })
 }
 
+test "a spreadsheet's files are read, with columns in any order and blank rows" with scenarios {
+  with_tool(() => {
+    write_file(
+      "plants",
+      "\u{feff}variety,name,notes,cap_joules,cooling_minutes,sapwood_cm2,noon_cm_per_hour,"
+        + "lower_mm,upper_mm,breaks,breaks_after_hours\r\n"
+        + " Typica , A1 ,\"shaded, north\",20,15,11.5,28,6,6,,\r\n,,,,,,,,,,\r\n\r\n"
+        + "Geisha,a1,,12,20,7.2,18,6.3,5.6,,\r\n",
+    )
+
+    write_file("days", "night_windless,night_humid,date,sun_percent\r\nyes,yes,2027-01-08,90")
+    expect run_command("plants days --by day") == CommandResult {
+      exit_code: 0,
+      stdout: report.daily_header
+        + "2027-01-08,A1,Typica,1.472,ratio,24,0,2027-01-08,\n"
+        + "2027-01-08,a1,Geisha,0.590,ratio,24,0,2027-01-08,\n",
+    }
+  })
+}
+
 test "a reader that goes away ends the tool with 141" with scenarios {
   with_tool(() => {
     process = start_command("plants days")

@@ -107,3 +107,62 @@ test "by day, an hour after a wire was found broken isn't filled" with scenarios
     2027-01-12,A1,Typica,,,23,0,2027-01-11,upper_wire
     """)
 }
+
+test "by day, only a measurement that's wholly from 22:00 to 05:00 gives a zero" with scenarios {
+  plant_rows = """
+    at_2200,Typica,10,958,20,20,6,6,,
+    before_2200,Typica,10,957,20,20,6,6,,
+    midnight,Typica,10,1078,20,20,6,6,,
+    once,Typica,10,2000,20,20,6,6,,
+    dusk,Typica,10,718,20,20,6,6,,
+    before_0500,Typica,10,1376,20,20,6,6,,
+    past_0500,Typica,10,1376,20,20,6,6,,
+    """
+
+  day_rows = """
+    2027-01-08,100,yes,yes
+    """
+
+  expect_report("--by day", plant_rows, day_rows, """
+    day,plant,variety,litres,method,hours_read,hours_filled,zero_night,faults
+    2027-01-08,at_2200,Typica,,,2,0,2027-01-08,
+    2027-01-08,before_2200,Typica,,,2,0,,
+    2027-01-08,midnight,Typica,,,2,0,2027-01-08,
+    2027-01-08,once,Typica,,,1,0,,
+    2027-01-08,dusk,Typica,,,2,0,,
+    2027-01-08,before_0500,Typica,,,2,1,2027-01-08,
+    2027-01-08,past_0500,Typica,,,2,0,,
+    """)
+}
+
+test "by day, weak pulses give no litres, and a probe with no zero can give negative ones"
+    with scenarios {
+  plant_rows = """
+    one_joule,Typica,10,15,1,20,6,6,,
+    four_joules,Typica,10,15,4,20,6,6,,
+    resting,Typica,10,15,20,0,6.7,5.6,lower,60
+    never_wired,Typica,10,15,20,20,6,6,upper,
+    """
+
+  day_rows = """
+    2028-02-28,100,no,yes
+    2028-02-29,60,yes,no
+    2028-03-01,80,yes,yes
+    """
+
+  expect_report("--by day", plant_rows, day_rows, """
+    day,plant,variety,litres,method,hours_read,hours_filled,zero_night,faults
+    2028-02-28,one_joule,Typica,,,0,0,,both_faint
+    2028-02-28,four_joules,Typica,,,0,0,,both_faint too_crooked
+    2028-02-28,resting,Typica,-0.423,ratio,24,0,,
+    2028-02-28,never_wired,Typica,,,0,0,,upper_wire
+    2028-02-29,one_joule,Typica,,,0,0,,both_faint
+    2028-02-29,four_joules,Typica,,,0,0,,both_faint too_crooked
+    2028-02-29,resting,Typica,-0.424,ratio,24,0,,
+    2028-02-29,never_wired,Typica,,,0,0,,upper_wire
+    2028-03-01,one_joule,Typica,,,0,0,,both_faint
+    2028-03-01,four_joules,Typica,,,0,0,,both_faint too_crooked
+    2028-03-01,resting,Typica,,,12,0,,lower_wire
+    2028-03-01,never_wired,Typica,,,0,0,,upper_wire
+    """)
+}

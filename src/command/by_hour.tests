@@ -1,4 +1,4 @@
-// The hourly log: its rows, when a zero starts to apply, and which faults are repeated.
+// The hourly log: its rows, when a zero starts to apply, and its faults.
 import server/scenarios { run_command, write_file }
 import ../main { days_header, expect_report, five_sunny_days, plants_header, with_tool }
 
@@ -196,4 +196,131 @@ test "between measurements, a broken wire or heater is repeated, and faintness i
       2027-01-09T05:00,far,Typica,,,,0,,
       """,
   )
+}
+
+test "a stem with no cooling time still rests, and the hours run into a new year" with scenarios {
+  plant_rows = """
+    C1,Robusta,16,0,20,70,6.2,5.9,,
+    """
+
+  day_rows = """
+    2027-12-31,100,no,no
+    """
+
+  expect_report("", plant_rows, day_rows, """
+    hour,plant,variety,grams_per_hour,cm_per_hour,method,readings,zero_night,faults
+    2027-12-31T06:00,C1,Robusta,86.0,8.02,ratio,6,,
+    2027-12-31T07:00,C1,Robusta,277.0,25.85,ratio,5,,
+    2027-12-31T08:00,C1,Robusta,412.5,38.48,ratio+peak,6,,
+    2027-12-31T09:00,C1,Robusta,532.6,49.69,peak,5,,
+    2027-12-31T10:00,C1,Robusta,631.9,58.96,peak,6,,
+    2027-12-31T11:00,C1,Robusta,683.3,63.75,peak,5,,
+    2027-12-31T12:00,C1,Robusta,684.6,63.87,peak,5,,
+    2027-12-31T13:00,C1,Robusta,635.4,59.28,peak,6,,
+    2027-12-31T14:00,C1,Robusta,538.8,50.27,peak,5,,
+    2027-12-31T15:00,C1,Robusta,420.8,39.26,ratio+peak,6,,
+    2027-12-31T16:00,C1,Robusta,287.6,26.83,ratio,5,,
+    2027-12-31T17:00,C1,Robusta,95.0,8.87,ratio,6,,
+    2027-12-31T18:00,C1,Robusta,53.3,4.97,ratio,5,,
+    2027-12-31T19:00,C1,Robusta,52.7,4.92,ratio,6,,
+    2027-12-31T20:00,C1,Robusta,52.7,4.92,ratio,5,,
+    2027-12-31T21:00,C1,Robusta,53.0,4.95,ratio,6,,
+    2027-12-31T22:00,C1,Robusta,52.7,4.92,ratio,5,,
+    2027-12-31T23:00,C1,Robusta,53.3,4.97,ratio,5,,
+    2028-01-01T00:00,C1,Robusta,53.0,4.94,ratio,6,,
+    2028-01-01T01:00,C1,Robusta,52.7,4.92,ratio,5,,
+    2028-01-01T02:00,C1,Robusta,53.0,4.95,ratio,6,,
+    2028-01-01T03:00,C1,Robusta,52.8,4.93,ratio,5,,
+    2028-01-01T04:00,C1,Robusta,53.3,4.97,ratio,6,,
+    2028-01-01T05:00,C1,Robusta,52.7,4.92,ratio,5,,
+    """)
+}
+
+// Only the upper needle of `tilted` is out of place.
+test "before a zero, a crooked upper needle can give lower_faint" with scenarios {
+  plant_rows = """
+    up,Typica,10,15,20,12,30,6,,
+    tilted,Typica,11.5,15,12,70,7,6,,
+    far,Typica,10,15,20,20,6,9,,
+    """
+
+  day_rows = """
+    2027-01-08,100,yes,yes
+    """
+
+  expect_report("", plant_rows, day_rows, """
+    hour,plant,variety,grams_per_hour,cm_per_hour,method,readings,zero_night,faults
+    2027-01-08T06:00,up,Typica,,,,0,,upper_faint
+    2027-01-08T06:00,tilted,Typica,44.3,5.75,ratio,4,,
+    2027-01-08T06:00,far,Typica,77.4,11.56,ratio,4,,
+    2027-01-08T07:00,up,Typica,,,,0,,upper_faint
+    2027-01-08T07:00,tilted,Typica,201.6,26.16,ratio,4,,
+    2027-01-08T07:00,far,Typica,122.2,18.24,ratio,4,,
+    2027-01-08T08:00,up,Typica,,,,0,,upper_faint
+    2027-01-08T08:00,tilted,Typica,320.5,41.60,ratio,3,,lower_faint
+    2027-01-08T08:00,far,Typica,162.2,24.22,ratio,4,,
+    2027-01-08T09:00,up,Typica,,,,0,,upper_faint
+    2027-01-08T09:00,tilted,Typica,245.7,31.90,peak,3,,
+    2027-01-08T09:00,far,Typica,190.6,28.46,ratio,3,,
+    2027-01-08T10:00,up,Typica,,,,0,,upper_faint
+    2027-01-08T10:00,tilted,Typica,314.8,40.87,peak,4,,
+    2027-01-08T10:00,far,Typica,212.3,31.70,ratio,4,,
+    2027-01-08T11:00,up,Typica,,,,0,,upper_faint
+    2027-01-08T11:00,tilted,Typica,353.5,45.88,peak,4,,
+    2027-01-08T11:00,far,Typica,223.9,33.43,ratio,4,,
+    2027-01-08T12:00,up,Typica,,,,0,,upper_faint
+    2027-01-08T12:00,tilted,Typica,353.2,45.85,peak,4,,
+    2027-01-08T12:00,far,Typica,223.7,33.40,ratio,4,,
+    2027-01-08T13:00,up,Typica,,,,0,,upper_faint
+    2027-01-08T13:00,tilted,Typica,321.0,41.67,peak,3,,
+    2027-01-08T13:00,far,Typica,213.0,31.79,ratio,3,,
+    2027-01-08T14:00,up,Typica,,,,0,,upper_faint
+    2027-01-08T14:00,tilted,Typica,253.6,32.92,peak,4,,
+    2027-01-08T14:00,far,Typica,193.4,28.87,ratio,4,,
+    2027-01-08T15:00,up,Typica,,,,0,,upper_faint
+    2027-01-08T15:00,tilted,Typica,319.9,41.53,ratio,3,,lower_faint
+    2027-01-08T15:00,far,Typica,160.9,24.02,ratio,4,,
+    2027-01-08T16:00,up,Typica,,,,0,,upper_faint
+    2027-01-08T16:00,tilted,Typica,194.8,25.29,ratio,4,,
+    2027-01-08T16:00,far,Typica,120.5,17.99,ratio,4,,
+    2027-01-08T17:00,up,Typica,,,,0,,upper_faint
+    2027-01-08T17:00,tilted,Typica,58.9,7.64,ratio,3,,
+    2027-01-08T17:00,far,Typica,81.1,12.11,ratio,3,,
+    2027-01-08T18:00,up,Typica,,,,0,,upper_faint
+    2027-01-08T18:00,tilted,Typica,-19.4,-2.52,ratio,4,,
+    2027-01-08T18:00,far,Typica,58.4,8.72,ratio,4,,
+    2027-01-08T19:00,up,Typica,,,,0,,upper_faint
+    2027-01-08T19:00,tilted,Typica,-19.3,-2.50,ratio,4,,
+    2027-01-08T19:00,far,Typica,58.5,8.73,ratio,4,,
+    2027-01-08T20:00,up,Typica,,,,0,,upper_faint
+    2027-01-08T20:00,tilted,Typica,-19.5,-2.54,ratio,4,,
+    2027-01-08T20:00,far,Typica,58.5,8.73,ratio,4,,
+    2027-01-08T21:00,up,Typica,,,,0,,upper_faint
+    2027-01-08T21:00,tilted,Typica,-19.6,-2.54,ratio,3,,
+    2027-01-08T21:00,far,Typica,59.0,8.81,ratio,3,,
+    2027-01-08T22:00,up,Typica,,,,0,,upper_faint
+    2027-01-08T22:00,tilted,Typica,-19.7,-2.56,ratio,4,,
+    2027-01-08T22:00,far,Typica,58.3,8.70,ratio,4,,
+    2027-01-08T23:00,up,Typica,,,,0,,upper_faint
+    2027-01-08T23:00,tilted,Typica,-19.6,-2.54,ratio,4,,
+    2027-01-08T23:00,far,Typica,58.6,8.75,ratio,4,,
+    2027-01-09T00:00,up,Typica,,,,0,,upper_faint
+    2027-01-09T00:00,tilted,Typica,-19.1,-2.48,ratio,4,,
+    2027-01-09T00:00,far,Typica,58.4,8.73,ratio,4,,
+    2027-01-09T01:00,up,Typica,,,,0,,upper_faint
+    2027-01-09T01:00,tilted,Typica,-19.2,-2.49,ratio,3,,
+    2027-01-09T01:00,far,Typica,58.5,8.73,ratio,3,,
+    2027-01-09T02:00,up,Typica,,,,0,,upper_faint
+    2027-01-09T02:00,tilted,Typica,-19.2,-2.50,ratio,4,,
+    2027-01-09T02:00,far,Typica,58.6,8.75,ratio,4,,
+    2027-01-09T03:00,up,Typica,,,,0,,upper_faint
+    2027-01-09T03:00,tilted,Typica,-19.4,-2.52,ratio,4,,
+    2027-01-09T03:00,far,Typica,58.2,8.69,ratio,4,,
+    2027-01-09T04:00,up,Typica,,,,0,,upper_faint
+    2027-01-09T04:00,tilted,Typica,-19.6,-2.54,ratio,4,,
+    2027-01-09T04:00,far,Typica,58.5,8.73,ratio,4,,
+    2027-01-09T05:00,up,Typica,,,,0,,upper_faint
+    2027-01-09T05:00,tilted,Typica,-0.2,-0.02,ratio,3,2027-01-08,
+    2027-01-09T05:00,far,Typica,,,,0,,too_crooked
+    """)
 }

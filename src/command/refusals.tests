@@ -21,6 +21,8 @@ test "bad input is refused before anything is printed" with scenarios {
     expect run_command("bad days") == refusal("bad: there are no plants")
     write_file("bad", plants_header + "a,Typica,10,15,20,20,1,6,,\n")
     expect run_command("bad days") == refusal("bad: upper_mm: has to be from 3 to 100, on line 2")
+    write_file("bad", plants_header + "A1,Typica,11.5,15,20,28,2.9,6,,\n")
+    expect run_command("bad days") == refusal("bad: upper_mm: has to be from 3 to 100, on line 2")
     write_file("bad", plants_header + "a,Typica,10,15,20,20,6,6,,3\n")
     expect run_command("bad days") == refusal("bad: breaks_after_hours needs breaks, on line 2")
     write_file("bad", one_day + "2027-01-10,100,yes,yes\n")
