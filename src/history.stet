@@ -11,7 +11,7 @@ import ./velocity { Method, Warmth }
 pub data Hour { flow: Flow?, faults: List<Fault>, zero_night: time.Date? }
 
 type Event = measured(Warmth) | found(Box<Finding>)
-type Entry { hour: Size, event: Event }
+type Entry { run_hour: Size, event: Event }
 
 // The hours from..to all have this fault of a wire, the heater or the charger.
 type Outage { fault: Fault, from: Size, to: Size } where from < to
@@ -20,15 +20,17 @@ type Outage { fault: Fault, from: Size, to: Size } where from < to
 // rig, memory goes by the pulses.
 pub type History { entries: List<Entry> = [], outages: List<Outage> = [], hours: Size = 0 }
   claim every outage in @outages { outage.to <= @hours }
-  claim every entry in @entries { entry.hour < @hours }
+  claim every entry in @entries { entry.run_hour < @hours }
   claim every later in 0..@entries.size {
-    every earlier in 0..later { @entries[earlier].hour <= @entries[later].hour }
+    every earlier in 0..later { @entries[earlier].run_hour <= @entries[later].run_hour }
   }
 
 pub fn History.new() -> History { History {} }
 
-spec fn covers(outages: [Outage], hour: Int, fault: Fault) -> Bool {
-  any outage in outages { outage.fault == fault and outage.from <= hour < outage.to }
+spec fn covers(outages: [Outage], run_hour: Int, fault: Fault) -> Bool {
+  any outage in outages {
+    outage.fault == fault and outage.from <= run_hour < outage.to
+  }
 }
 
 spec fn keeps_all(outages: [Outage], before: [Outage]) -> Bool {
@@ -39,11 +41,11 @@ spec fn keeps_all(outages: [Outage], before: [Outage]) -> Bool {
   }
 }
 
-fn add_outage(edit outages: List<Outage>, hour: Size, fault: Fault) {
-  if edit outages.last() is some(last) and last.fault == fault and last.to == hour {
+fn add_outage(edit outages: List<Outage>, run_hour: Size, fault: Fault) {
+  if edit outages.last() is some(last) and last.fault == fault and last.to == run_hour {
     last.to += 1
   } else {
-    outages.push(Outage { fault, from: hour, to: hour + 1 })
+    outages.push(Outage { fault, from: run_hour, to: run_hour + 1 })
   }
 }
 
@@ -63,13 +65,13 @@ pub fn History.add(edit self, row: Row) {
     if entry.event is :found(finding) { identical(row.finding, some(finding)) }
   }
 
-  hour = @hours
-  for warmth in row.warmths { @entries.push(Entry { hour, event: :measured(warmth) }) }
+  run_hour = @hours
+  for warmth in row.warmths { @entries.push(Entry { run_hour, event: :measured(warmth) }) }
   for fault in row.faults {
-    if not depends_on_zero(fault) { add_outage(edit @outages, hour, fault) }
+    if not depends_on_zero(fault) { add_outage(edit @outages, run_hour, fault) }
   }
 
-  if row.finding is some(finding) { @entries.push(Entry { hour, event: :found(finding) }) }
+  if row.finding is some(finding) { @entries.push(Entry { run_hour, event: :found(finding) }) }
   @hours += 1
 }
 
@@ -124,19 +126,19 @@ pub fn History.corrected(self) -> List<Hour> {
 
   // A correction never hides a broken wire or heater, which would let its hour be filled.
   claim result.size == @hours and every outage in @outages {
-    every hour in outage.from..outage.to { result[hour].faults.has(outage.fault) }
+    every run_hour in outage.from..outage.to { result[run_hour].faults.has(outage.fault) }
   }
 
   var probe = @first_probe(), hours = List<Hour>(), from = 0
-  for hour in 0..@hours {
+  for run_hour in 0..@hours {
     var to = from
-    while to < @entries.size and @entries[to].hour == hour { to += 1 }
+    while to < @entries.size and @entries[to].run_hour == run_hour { to += 1 }
     hours.push(read_hour(@entries[from..to], edit probe))
     from = to
   }
 
   for outage in @outages {
-    for hour in outage.from..outage.to { hours[hour].faults.push_unique(outage.fault) }
+    for run_hour in outage.from..outage.to { hours[run_hour].faults.push_unique(outage.fault) }
   }
 
   hours

@@ -86,7 +86,7 @@ test "once a wire is found broken, every hour has that fault, as logged and as c
 // Each sample is two bytes, so one needle's alone would take 318.
 test "a measurement is kept as a few numbers" {
   warmth = log([plant("a")], [crooked], ["no,no"])[0].warmths[0]
-  expect bytes.memory_size(Entry { hour: 0, event: :measured(warmth) }) is some(..=64)
+  expect bytes.memory_size(Entry { run_hour: 0, event: :measured(warmth) }) is some(..=64)
 }
 
 test "each hour gets back just the rig's faults that it had" (hours: List<List<Fault>>) {

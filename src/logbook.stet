@@ -1,6 +1,7 @@
 // What's known about each plant: its probe's zero, how its latest measurement ended, and this
 // hour's warmths, readings and faults.
 import time
+import ./calendar { DayHour, hour_name }
 import ./fault { Fault, depends_on_zero, is_from_rig }
 import ./probe { Finding, Probe, Taken }
 import ./tally { Flow, Tally }
@@ -82,9 +83,9 @@ pub spec fn Logbook.keeps_choice_of(self, before: Logbook, day: Day) -> Bool {
   @chosen_night == before.chosen_night and if @ignores(day) { identical(@probes, before.probes) }
 }
 
-pub spec fn Logbook.holds_only_tonight(self, day: Day, hour: Int) -> Bool {
+pub spec fn Logbook.holds_only_tonight(self, day: Day, day_hour: Int) -> Bool {
   every probe in @probes {
-    probe.holds_only_tonight(day, hour) and if @ignores(day) { probe.has_noted_nothing() }
+    probe.holds_only_tonight(day, day_hour) and if @ignores(day) { probe.has_noted_nothing() }
   }
 }
 
@@ -151,13 +152,13 @@ spec fn Row.is_from(self, book: Logbook, plant: Int) -> Bool {
     and @zero_night == book.probes[plant].zero?.night.date
 }
 
-// Gives each plant's row for this hour, counted from the day's dawn.
-pub fn Logbook.end_hour(edit self, day: Day, hour: Int) -> List<Row> {
-  claim if (old self).holds_only_tonight(day, hour) { @holds_only_tonight(day, hour + 1) }
-  claim every plant, probe in @probes { probe.has_zero_from((old @probes)[plant], day, hour) }
+// Gives each plant's row for this hour.
+pub fn Logbook.end_hour(edit self, day: Day, day_hour: DayHour) -> List<Row> {
+  claim if (old self).holds_only_tonight(day, day_hour) { @holds_only_tonight(day, day_hour + 1) }
+  claim every plant, probe in @probes { probe.has_zero_from((old @probes)[plant], day, day_hour) }
   claim @is_blank() and @tallies.size == old @tallies.size and result.size == @tallies.size
   claim every plant, row in result {
-    row.is_from(old self, plant) and row.hour == day.hour_name(hour)
+    row.is_from(old self, plant) and row.hour == hour_name(day.date, day_hour)
   }
 
   // A broken probe's hour has a fault, and a new hour doesn't mend it.
@@ -167,18 +168,18 @@ pub fn Logbook.end_hour(edit self, day: Day, hour: Int) -> List<Row> {
   }
 
   // If another night was chosen, this one finds nothing.
-  claim if (old self).holds_only_tonight(day, hour) {
+  claim if (old self).holds_only_tonight(day, day_hour) {
     @keeps_choice_of(old self, day) and every row in result { row.finds_only(@chosen_night) }
   }
 
-  name = day.hour_name(hour)
+  name = hour_name(day.date, day_hour)
   var rows = List<Row>()
   rows.reserve(@tallies.size)
   for plant in 0..@tallies.size {
     faults = @faults_of(plant)
     tally = replace(edit @tallies[plant], Tally())
     zero_night = @probes[plant].zero?.night.date
-    finding = @probes[plant].end_hour(day, hour)
+    finding = @probes[plant].end_hour(day, day_hour)
     rows.push(Row {
       hour: name,
       plant,

@@ -4,6 +4,7 @@
 // of its 160 seconds. That's time for two conversions, so its samples fall whole seconds from its
 // pulse. The lanes start 4 seconds apart, which gives each the capacitor to itself.
 import time
+import ./calendar { day_hour_of, day_number_of, first_hour_of, first_second_of, seconds_per_hour }
 import ./heaters { Heaters, is_within_cap }
 import ./lane { Lane }
 import ./logbook { Logbook, Row }
@@ -19,7 +20,7 @@ const seconds_per_turn = 4
 const lane_seconds = seconds_before + seconds_after
 const lane_count = lane_seconds / seconds_per_turn
 const slot_time = 1s / lane_count
-pub const pulses_per_hour = 3600 / seconds_per_turn
+pub const pulses_per_hour = seconds_per_hour / seconds_per_turn
 
 // Before this, the last pulse's warmth would bend the baseline, however short the cooling time is.
 const least_rest = 10m
@@ -118,8 +119,8 @@ fn Logger.serve(edit self, plants: [Plant], day: Day, now: Int, slot: Size) {
 
   // It changes no zero, and what it notes toward the next is tonight's.
   claim @book.has_zeros_of(old @book) and @book.keeps_choice_of(old @book, day)
-  claim if now >= 0 and (old @book).holds_only_tonight(day, now / 3600 % 24) {
-    @book.holds_only_tonight(day, now / 3600 % 24)
+  claim if now >= 0 and (old @book).holds_only_tonight(day, calendar.day_hour_at(now)) {
+    @book.holds_only_tonight(day, calendar.day_hour_at(now))
   }
 
   // All that reaches a flow or a zero is what a lane gave for that plant, with no fault.
@@ -166,7 +167,7 @@ fn Logger.serve(edit self, plants: [Plant], day: Day, now: Int, slot: Size) {
   Rig.wait_until(now * 1s + slot * slot_time)
   {
     warmth = lane.step(edit @heaters, plants) else return
-    dawn = now - now % 86_400
+    dawn = calendar.dawn_before(now)
     @book.record(plant, warmth, Taken { day, pulsed: lane.pulse_due - dawn, finished: now - dawn })
   } catch fault {
     @book.record_fault(plant, fault)
@@ -190,30 +191,36 @@ spec fn is_up_to_date(book: Logbook) -> Bool {
 }
 
 // Logs this hour of the run, and gives each plant's row for it.
-fn Logger.log_hour(edit self, plants: [Plant], days: [Day], hour: Size) -> List<Row> {
-  proved require @is_on_schedule(plants, hour * 3600, served: 0) and @is_between_turns()
-  claim @is_on_schedule(plants, (hour + 1) * 3600, served: 0) and @is_between_turns()
+fn Logger.log_hour(edit self, plants: [Plant], days: [Day], run_hour: Size) -> List<Row> {
+  proved require @is_on_schedule(plants, first_second_of(run_hour), served: 0)
+    and @is_between_turns()
+  claim @is_on_schedule(plants, first_second_of(run_hour + 1), served: 0) and @is_between_turns()
   claim @heaters.remembers_every_pulse() and @heaters.has_kept(old @heaters)
 
   // Only the end of a humid, windless night changes a zero.
   claim every plant, probe in @book.probes {
-    probe.has_zero_from((old @book).probes[plant], days[hour / 24], hour % 24)
+    probe.has_zero_from(
+      (old @book).probes[plant],
+      days[day_number_of(run_hour)],
+      day_hour_of(run_hour),
+    )
   }
 
   // If a night is chosen, no other changes a probe, or finds anything that could correct a total.
-  claim @book.keeps_choice_of(old @book, days[hour / 24])
+  claim @book.keeps_choice_of(old @book, days[day_number_of(run_hour)])
   claim every row in result { row.finds_only(@book.chosen_night) }
 
   // Each night's zero is made from that night's measurements, and none that's left from another.
-  proved require hour / 24 < days.size and @book.holds_only_tonight(days[hour / 24], hour % 24)
-  claim @book.holds_only_tonight(days[hour / 24], hour % 24 + 1)
+  proved require day_number_of(run_hour) < days.size
+    and @book.holds_only_tonight(days[day_number_of(run_hour)], day_hour_of(run_hour))
+  claim @book.holds_only_tonight(days[day_number_of(run_hour)], day_hour_of(run_hour) + 1)
 
   // Each plant has its row, which names the methods of this hour's readings of it, and no others.
   proved require @book.is_blank() and @book.tallies.size == plants.size
   claim @book.is_blank() and @book.tallies.size == plants.size and result.size == plants.size
   claim every plant, row in result {
     row.plant == plant
-      and row.hour == days[hour / 24].hour_name(hour % 24)
+      and row.hour == calendar.hour_name(days[day_number_of(run_hour)].date, day_hour_of(run_hour))
       and every method: Method { row.names(method) == was_read_by(plant, method) }
   }
 
@@ -226,12 +233,12 @@ fn Logger.log_hour(edit self, plants: [Plant], days: [Day], hour: Size) -> List<
     if @book.is_broken(plant) { not row.faults.is_empty() }
   }
 
-  day = days[hour / 24]
-  end = days.size * 86_400
-  for now in hour * 3600..(hour + 1) * 3600 {
+  (day, day_hour) = (days[day_number_of(run_hour)], day_hour_of(run_hour))
+  end = first_second_of(first_hour_of(days.size))
+  for now in first_second_of(run_hour)..first_second_of(run_hour + 1) {
     invariant @is_on_schedule(plants, now, served: 0) and @is_between_turns()
     invariant @heaters.remembers_every_pulse() and @heaters.has_kept(old @heaters)
-    invariant @book.holds_only_tonight(day, hour % 24) and @book.has_zeros_of(old @book)
+    invariant @book.holds_only_tonight(day, day_hour) and @book.has_zeros_of(old @book)
     invariant @book.keeps_choice_of(old @book, day)
     invariant is_up_to_date(@book) and @book.tallies.size == plants.size
     invariant remembers_breaks(@book, old @book)
@@ -241,7 +248,7 @@ fn Logger.log_hour(edit self, plants: [Plant], days: [Day], hour: Size) -> List<
     for slot in 0..lane_count {
       invariant @is_on_schedule(plants, now, served: slot)
       invariant @heaters.remembers_every_pulse() and @heaters.has_kept(old @heaters)
-      invariant @book.holds_only_tonight(day, hour % 24) and @book.has_zeros_of(old @book)
+      invariant @book.holds_only_tonight(day, day_hour) and @book.has_zeros_of(old @book)
       invariant @book.keeps_choice_of(old @book, day)
       invariant is_up_to_date(@book) and @book.tallies.size == plants.size
       invariant remembers_breaks(@book, old @book)
@@ -250,14 +257,14 @@ fn Logger.log_hour(edit self, plants: [Plant], days: [Day], hour: Size) -> List<
     }
   }
 
-  @book.end_hour(day, hour % 24)
+  @book.end_hour(day, day_hour)
 }
 
 // Logs from the first day's dawn to the end of the last one's night, and reports each hour as it
 // ends. A measurement belongs to the hour in which it's finished. If a night is chosen, the probes
 // take their zeros from that one alone, and only if it's still.
 pub fn run<E>(plants: [Plant], days: [Day], chosen_night: time.Date?, report: fn([Row]) fails E) {
-  // The calendar has no more, and a Duration holds three times that.
+  // There are no more dates, and a Duration holds three times that.
   require days.size <= 4_000_000
 
   // No pulse exceeds its energy cap, by the reading of the capacitor that was just taken. This
@@ -285,7 +292,8 @@ pub fn run<E>(plants: [Plant], days: [Day], chosen_night: time.Date?, report: fn
     last Rig.wait_until(due) returned _ and due.seconds() == lane.pulse_due + lane.second
   }
 
-  // A probe is told the day on which its measurement was really taken, and the right times.
+  // A probe is told the day on which its measurement was really taken, and the right times. The
+  // numbers are spelled out, so as to check the calendar.
   claim before Probe.observe(_, _, taken) {
     last Rig.wait_until(due) returned _
       and 0 <= due.seconds() / 86_400 < days.size
@@ -295,7 +303,7 @@ pub fn run<E>(plants: [Plant], days: [Day], chosen_night: time.Date?, report: fn
   }
 
   // Each hour is logged once, and in order.
-  claim before Logger.log_hour(hour: logged) { logged == Logger.log_hour.calls.size }
+  claim before Logger.log_hour(run_hour: logged) { logged == Logger.log_hour.calls.size }
   claim if succeeds { Logger.log_hour.calls.size == days.size * 24 }
 
   // Every hour goes by the night that was chosen.
@@ -312,14 +320,16 @@ pub fn run<E>(plants: [Plant], days: [Day], chosen_night: time.Date?, report: fn
   claim never uses Tally.add except [Logbook.record]
 
   var logger = Logger(plants.size, chosen_night)
-  for hour in 0..days.size * 24 {
+  for run_hour in 0..first_hour_of(days.size) {
     invariant logger.heaters.remembers_every_pulse()
-    invariant logger.is_on_schedule(plants, hour * 3600, served: 0) and logger.is_between_turns()
-    invariant hour / 24 >= days.size or logger.book.holds_only_tonight(days[hour / 24], hour % 24)
+    invariant logger.is_on_schedule(plants, first_second_of(run_hour), served: 0)
+    invariant logger.is_between_turns()
+    invariant day_number_of(run_hour) >= days.size
+      or logger.book.holds_only_tonight(days[day_number_of(run_hour)], day_hour_of(run_hour))
     invariant logger.book.is_blank() and logger.book.tallies.size == plants.size
     invariant logger.book.chosen_night == chosen_night
-    invariant Logger.log_hour.calls.size == hour
+    invariant Logger.log_hour.calls.size == run_hour
 
-    report(logger.log_hour(plants, days, hour))
+    report(logger.log_hour(plants, days, run_hour))
   }
 }

@@ -3,13 +3,10 @@
 // In still wood, a needle x mm from the heater is warmest after x² / 4D seconds, which places the
 // upper one. The ratio of the two rises then places the lower one. That corrects both methods,
 // where subtracting the night's apparent flow would only correct the ratio's.
+import ./calendar { DayHour, last_night_hour }
 import ./fault { Fault }
 import ./velocity { Reading, Spacing, Warmth, diffusivity, ratio_seconds }
 import ./weather { Day }
-
-// The still hours are 22:00 to 05:00. These count from dawn.
-const first_still_hour = 16
-const last_still_hour = 22
 
 // A needle that's further than this from its place needs a new hole.
 const most_crooked_mm = 2.0
@@ -39,7 +36,11 @@ spec fn is_humid_and_windless(day: Day) -> Bool {
   day.night_humid is :yes and day.night_windless is :yes
 }
 
-// Dawn is at 06:00, and the marks cover 22:00 to 05:00.
+// Dawn is at 06:00, and the marks cover 22:00 to 05:00. These three spell that out, so as to check
+// the calendar.
+spec fn is_night_hour(day_hour: Int) -> Bool { 22 <= 6 + day_hour < 24 + 5 }
+spec fn ends_night(day_hour: Int) -> Bool { 6 + day_hour + 1 == 24 + 5 }
+
 spec fn Taken.is_in_still_night(self) -> Bool {
   is_humid_and_windless(@day)
     and 6 * 3600 + @pulsed >= 22 * 3600
@@ -61,18 +62,18 @@ pub fn Probe.new() -> Probe { Probe {} }
 
 pub spec fn Probe.has_noted_nothing(self) -> Bool { identical(@tonight, NightSums {}) }
 
-// Whether all that it has noted toward a new zero can be from this day's night, at this hour from
-// dawn. At any other time, it has to have noted nothing.
-pub spec fn Probe.holds_only_tonight(self, day: Day, hour: Int) -> Bool {
+// Whether all that it has noted toward a new zero can be from this day's night, in this hour of the
+// day. At any other time, it has to have noted nothing.
+pub spec fn Probe.holds_only_tonight(self, day: Day, day_hour: Int) -> Bool {
   @has_noted_nothing()
-    or (@tonight.heard > 0 and is_humid_and_windless(day) and 22 <= 6 + hour < 24 + 5)
+    or (@tonight.heard > 0 and is_humid_and_windless(day) and is_night_hour(day_hour))
 }
 
-// Whether its zero is as it was, unless this hour from dawn ends a still night, at 05:00. A new
+// Whether its zero is as it was, unless this hour ends a still night, at 05:00. A new
 // zero has to bear that night.
-pub spec fn Probe.has_zero_from(self, before: Probe, day: Day, hour: Int) -> Bool {
+pub spec fn Probe.has_zero_from(self, before: Probe, day: Day, day_hour: Int) -> Bool {
   identical(@zero, before.zero)
-    or (is_humid_and_windless(day) and 6 + hour + 1 == 24 + 5 and @zero?.night == day)
+    or (is_humid_and_windless(day) and ends_night(day_hour) and @zero?.night == day)
 }
 
 // Until its first still night, a probe is taken to be straight.
@@ -107,7 +108,7 @@ pub fn Probe.observe(edit self, warmth: Warmth, taken: Taken) {
   }
 
   if not taken.day.has_still_night() { return }
-  if taken.pulsed / 3600 < first_still_hour or taken.finished / 3600 > last_still_hour { return }
+  if not calendar.is_in_night(taken.pulsed, taken.finished) { return }
   @tonight.heard += 1
   (some(peak), some(log_ratio)) = (warmth.peak, warmth.log_ratio()) else return
   @tonight.usable += 1
@@ -121,20 +122,20 @@ pub fn Probe.apply(edit self, finding: Finding) {
 }
 
 // Sets the zero as a still night's last hour ends, and returns what that night found.
-pub fn Probe.end_hour(edit self, day: Day, hour: Int) -> ignorable Finding? {
+pub fn Probe.end_hour(edit self, day: Day, day_hour: DayHour) -> ignorable Finding? {
   claim if not is_humid_and_windless(day) { identical(self, old self) }
   claim if (old self).has_noted_nothing() { identical(self, old self) and result is none }
-  claim @has_zero_from(old self, day, hour)
+  claim @has_zero_from(old self, day, day_hour)
 
-  claim if result is some(finding) { finding.night == day and 6 + hour + 1 == 24 + 5 }
+  claim if result is some(finding) { finding.night == day and ends_night(day_hour) }
 
   // Nothing is carried over to the next night.
-  claim if (old self).holds_only_tonight(day, hour) { @holds_only_tonight(day, hour + 1) }
+  claim if (old self).holds_only_tonight(day, day_hour) { @holds_only_tonight(day, day_hour + 1) }
 
   // Faint measurements alone give no zero, and nor do needles that are far out of place.
   claim identical(@zero, old @zero) or (old @tonight.usable != 0 and not @is_too_crooked)
 
-  if not day.has_still_night() or hour != last_still_hour or @tonight.heard == 0 { return none }
+  if not day.has_still_night() or day_hour != last_night_hour or @tonight.heard == 0 { return none }
   finding = Finding { night: day, spacing: replace(edit @tonight, NightSums {}).spacing() }
   @apply(finding)
   finding

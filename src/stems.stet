@@ -2,6 +2,7 @@
 // this, except through the rig.
 import csv
 import math { pi, tau }
+import ./calendar { seconds_per_day, seconds_per_hour }
 import ./plants { wood_heat_capacity }
 import ./sheet
 import ./velocity { diffusivity }
@@ -27,13 +28,13 @@ pub Stem is csv.Csv
 pub fn parse(text: Str) -> List<Stem> { sheet.decode<Stem>(text) }
 
 pub fn Stem.is_broken(self, part: Part, time: Duration) -> Bool {
-  @breaks == part and time.float_seconds() >= (@breaks_after_hours else 0.0) * 3600.0
+  @breaks == part and time.float_seconds() >= (@breaks_after_hours else 0.0) * F64(seconds_per_hour)
 }
 
 // Sap follows the sun for twelve hours. After dark, dry air and wind each keep a little moving.
 pub fn Stem.cm_per_hour(self, days: [Day], time: Duration) -> F64 {
-  day = days[time / 24h]
-  hours = (time - time.round_down(24h)).float_seconds() / 3600.0
+  (day_number, hours) = calendar.day_and_hours_at(time)
+  day = days[day_number]
   if hours < 12.0 {
     return @noon_cm_per_hour * F64(day.sun_percent) / 100.0 * (pi * hours / 12.0).sin()
   }
@@ -46,7 +47,7 @@ pub fn Stem.cm_per_hour(self, days: [Day], time: Duration) -> F64 {
 // In °C, from 15 at 03:00 to 27 at 15:00. The lower needle is shaded, so it follows an hour later.
 pub fn unheated_celsius(is_upper: Bool, time: Duration) -> F64 {
   lag = if is_upper { 3h } else { 4h }
-  21.0 + 6.0 * (tau * (time - lag).float_seconds() / 86_400.0).sin()
+  21.0 + 6.0 * (tau * (time - lag).float_seconds() / F64(seconds_per_day)).sin()
 }
 
 const heater_mm = 20.0

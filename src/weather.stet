@@ -1,4 +1,4 @@
-// The weather file, which has a row for each day and the night after it, and the run's calendar.
+// The weather file, which has a row for each day and the night after it.
 import csv
 import time
 import ./sheet
@@ -12,18 +12,6 @@ pub Day is csv.Csv
 
 // On such a night the leaves lose no water, so the sap stands still.
 pub fn Day.has_still_night(self) -> Bool { @night_humid is :yes and @night_windless is :yes }
-
-// A run's days begin at dawn, so that no night is split between two of them.
-const dawn = 6
-
-// Names the hour that starts this many hours after the day's dawn, as in 2027-01-08T06:00.
-pub fn Day.hour_name(self, since_dawn: Int) -> Text {
-  require 0 <= since_dawn < 24
-
-  hour = dawn + since_dawn
-  date = @date.plus_days(hour / 24) else panic("parse refuses the calendar's last day")
-  "{date}T{(hour % 24).zero_pad(2)}:00"
-}
 
 pub type Problem =
   | no_days

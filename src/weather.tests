@@ -15,12 +15,6 @@ test "a mark has to be yes or no" {
   expect parse("{header}2027-01-08,9,yes,{mark}\n") fails csv.RecordError { line: 2, .. }
 }
 
-test "a day runs from dawn to dawn" {
-  day = parse("{header}2027-12-31,9,no,no\n")[0]
-  expect day.hour_name(0) == "2027-12-31T06:00" and day.hour_name(17) == "2027-12-31T23:00"
-  expect day.hour_name(18) == "2028-01-01T00:00" and day.hour_name(23) == "2028-01-01T05:00"
-}
-
 test "the days have to follow each other" {
   expect parse(header) fails :no_days
   expect parse("{header}9999-12-31,9,no,no\n") fails :too_late(_)
