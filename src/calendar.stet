@@ -19,18 +19,24 @@ const dawn = 6
 const night_starts = 22
 const night_ends = 5
 
+// There are no more dates than this, and a Duration holds three times as long.
+pub const most_days = 4_000_000
+
+// The first two can also stand for the run's end.
+pub type DayNumber = Int where 0 <= it <= most_days
+pub type RunHour = Int where 0 <= it <= most_days * hours_per_day
 pub type DayHour = Int where 0 <= it < hours_per_day
 
 const first_night_hour: DayHour = night_starts - dawn
 pub const last_night_hour: DayHour = hours_per_day + night_ends - dawn - 1
 
-pub fn day_number_of(run_hour: Size) -> Size {
+pub fn day_number_of(run_hour: RunHour) -> DayNumber {
   claim result == run_hour / 24
 
   run_hour / hours_per_day
 }
 
-pub fn day_hour_of(run_hour: Size) -> DayHour {
+pub fn day_hour_of(run_hour: RunHour) -> DayHour {
   claim result == run_hour % 24
 
   run_hour % hours_per_day
@@ -39,14 +45,14 @@ pub fn day_hour_of(run_hour: Size) -> DayHour {
 pub spec fn day_hour_at(run_second: Int) -> Int { run_second / 3600 % 24 }
 
 // The run's hour at which this day starts, and the one before it ends.
-pub fn first_hour_of(day_number: Size) -> Int {
+pub fn first_hour_of(day_number: DayNumber) -> RunHour {
   claim result == day_number * 24
 
   day_number * hours_per_day
 }
 
 // The run's second at which this hour starts, and the one before it ends.
-pub fn first_second_of(run_hour: Int) -> Int {
+pub fn first_second_of(run_hour: RunHour) -> Int {
   claim result == run_hour * 3600
 
   run_hour * seconds_per_hour

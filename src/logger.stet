@@ -4,7 +4,9 @@
 // of its 160 seconds. That's time for two conversions, so its samples fall whole seconds from its
 // pulse. The lanes start 4 seconds apart, which gives each the capacitor to itself.
 import time
-import ./calendar { day_hour_of, day_number_of, first_hour_of, first_second_of, seconds_per_hour }
+import ./calendar {
+  RunHour, day_hour_of, day_number_of, first_hour_of, first_second_of, seconds_per_hour,
+}
 import ./heaters { Heaters, is_within_cap }
 import ./lane { Lane }
 import ./logbook { Logbook, Row }
@@ -191,7 +193,8 @@ spec fn is_up_to_date(book: Logbook) -> Bool {
 }
 
 // Logs this hour of the run, and gives each plant's row for it.
-fn Logger.log_hour(edit self, plants: [Plant], days: [Day], run_hour: Size) -> List<Row> {
+fn Logger.log_hour(edit self, plants: [Plant], days: [Day], run_hour: RunHour) -> List<Row> {
+  proved require day_number_of(run_hour) < days.size <= calendar.most_days
   proved require @is_on_schedule(plants, first_second_of(run_hour), served: 0)
     and @is_between_turns()
   claim @is_on_schedule(plants, first_second_of(run_hour + 1), served: 0) and @is_between_turns()
@@ -211,8 +214,7 @@ fn Logger.log_hour(edit self, plants: [Plant], days: [Day], run_hour: Size) -> L
   claim every row in result { row.finds_only(@book.chosen_night) }
 
   // Each night's zero is made from that night's measurements, and none that's left from another.
-  proved require day_number_of(run_hour) < days.size
-    and @book.holds_only_tonight(days[day_number_of(run_hour)], day_hour_of(run_hour))
+  proved require @book.holds_only_tonight(days[day_number_of(run_hour)], day_hour_of(run_hour))
   claim @book.holds_only_tonight(days[day_number_of(run_hour)], day_hour_of(run_hour) + 1)
 
   // Each plant has its row, which names the methods of this hour's readings of it, and no others.
@@ -264,8 +266,7 @@ fn Logger.log_hour(edit self, plants: [Plant], days: [Day], run_hour: Size) -> L
 // ends. A measurement belongs to the hour in which it's finished. If a night is chosen, the probes
 // take their zeros from that one alone, and only if it's still.
 pub fn run<E>(plants: [Plant], days: [Day], chosen_night: time.Date?, report: fn([Row]) fails E) {
-  // There are no more dates, and a Duration holds three times that.
-  require days.size <= 4_000_000
+  require days.size <= calendar.most_days
 
   // No pulse exceeds its energy cap, by the reading of the capacitor that was just taken. This
   // comes first because the prover gets lost in the next claim if it has already met that.
