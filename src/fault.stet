@@ -11,13 +11,14 @@ pub type Fault =
   | overcharged   // The capacitor held more than the plant's cap, so it wasn't fired.
   | undercharged  // It held too little to be worth firing.
 
-// Whether it comes from reading a finished measurement, so that another zero could change it.
-pub table depends_on_zero(fault: Fault) -> Bool {
-  :upper_faint or :lower_faint or :both_faint or :too_crooked                 => true
-  :upper_wire or :lower_wire or :heater_wire or :overcharged or :undercharged => false
+// Whether a wire, the heater or the charger stopped the measurement. The other faults come from
+// reading a finished one, so another zero could change them.
+pub table is_rig_fault(fault: Fault) -> Bool {
+  :upper_wire or :lower_wire or :heater_wire or :overcharged or :undercharged => true
+  :upper_faint or :lower_faint or :both_faint or :too_crooked                 => false
 }
 
-// The faults of a wire, the heater or the charger are spelled out here, so as to check that table.
+// The rig's faults are spelled out again here, so as to check that table.
 pub spec fn is_from_rig(fault: Fault) -> Bool {
   fault is :upper_wire | :lower_wire | :heater_wire | :overcharged | :undercharged
 }

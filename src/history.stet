@@ -1,7 +1,7 @@
 // Keeps the outcome of each of a plant's measurements, so that they can be read again once its
 // probe's first still night is known.
 import time
-import ./fault { Fault, depends_on_zero, is_from_rig }
+import ./fault { Fault, is_from_rig, is_rig_fault }
 import ./logbook { Row }
 import ./probe { Finding, Probe }
 import ./tally { Flow, Tally }
@@ -68,7 +68,7 @@ pub fn History.add(edit self, row: Row) {
   run_hour = @hours
   for warmth in row.warmths { @entries.push(Entry { run_hour, event: :measured(warmth) }) }
   for fault in row.faults {
-    if not depends_on_zero(fault) { add_outage(edit @outages, run_hour, fault) }
+    if is_rig_fault(fault) { add_outage(edit @outages, run_hour, fault) }
   }
 
   if row.finding is some(finding) { @entries.push(Entry { run_hour, event: :found(finding) }) }

@@ -92,7 +92,7 @@ test "a measurement is kept as a few numbers" {
 test "each hour gets back just the rig's faults that it had" (hours: List<List<Fault>>) {
   rows = hours.map(faults => row_with(faults: faults))
   expect correct(rows).map(hour => Set.of(hour.faults))
-    == hours.map(faults => Set.of(faults.filter(fault => not depends_on_zero(fault))))
+    == hours.map(faults => Set.of(faults.filter(fault => is_rig_fault(fault))))
 }
 
 test "a fault that's repeated takes no more room" {

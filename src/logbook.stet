@@ -1,8 +1,8 @@
-// What's known about each plant: its probe's zero, how its latest measurement ended, and this
-// hour's warmths, readings and faults.
+// Keeps a page for each plant, with what's known about it, and turns the pages into each hour's
+// rows.
 import time
 import ./calendar { DayHour, hour_name }
-import ./fault { Fault, depends_on_zero, is_from_rig }
+import ./fault { Fault, is_from_rig }
 import ./probe { Finding, Probe, Taken }
 import ./tally { Flow, Tally }
 import ./velocity { Method, Reading, Warmth }
@@ -28,49 +28,64 @@ pub spec fn Row.finds_only(self, chosen_night: time.Date?) -> Bool {
   if @finding is some(finding) and chosen_night is some(date) { finding.value.night.date == date }
 }
 
-pub type Logbook {
-  pub readonly probes: List<Probe>,
-  pub readonly tallies: List<Tally>,
-  pub readonly warmths: List<List<Warmth>>,
-  pub readonly last_faults: List<Fault?>,  // What ended the latest measurement, in any hour.
-  pub readonly chosen_night: time.Date?,   // If there is one, no other night gives a zero.
+// What's known about one plant. The tally and the warmths are this hour's.
+pub type Page {
+  pub readonly probe: Probe = Probe(),
+  pub readonly tally: Tally = Tally(),
+  pub readonly warmths: List<Warmth> = [],
+  pub readonly rig_fault: Fault? = none,  // If one stopped its latest measurement, in any hour.
 }
-  claim @probes.size == @tallies.size and @warmths.size == @tallies.size
-  claim @last_faults.size == @tallies.size
+  claim if @rig_fault is some(fault) { is_from_rig(fault) }
+
+// Whether the two differ in nothing but their faults.
+pub spec fn Page.has_measurements_of(self, before: Page) -> Bool {
+  identical(@probe, before.probe)
+    and @tally.has_readings_of(before.tally)
+    and identical(@warmths, before.warmths)
+}
+
+// This hour's faults. If none of the plant's measurements has ended in it, a wire, heater or
+// charger that stopped the latest one is taken to be broken still.
+fn Page.faults(self) -> List<Fault> {
+  // A repeat never takes the place of the hour's own faults, and is never a faint one.
+  claim result == @tally.faults
+    or (@tally.faults.is_empty() and @rig_fault is some(fault) and result == [fault])
+
+  if @tally.faults.is_empty() and @rig_fault is some(fault) { return [fault] }
+  @tally.faults
+}
+
+pub type Logbook {
+  pub readonly pages: List<Page>,
+  pub readonly chosen_night: time.Date?,  // If there is one, no other night gives a zero.
+}
 
 pub fn Logbook.new(count: Size, chosen_night: time.Date?) -> Logbook {
-  Logbook {
-    probes: List.filled(count, Probe()),
-    tallies: List.filled(count, Tally()),
-    warmths: List.filled(count, []),
-    last_faults: List.filled(count, none),
-    chosen_night,
-  }
+  Logbook { pages: List.filled(count, Page {}), chosen_night }
 }
 
 pub spec fn Logbook.differs_only_at(self, before: Logbook, plant: Size) -> Bool {
-  @probes.size == before.probes.size and every other in 0..@probes.size {
-    other == plant
-      or (identical(@probes[other], before.probes[other])
-        and identical(@tallies[other], before.tallies[other])
-        and identical(@warmths[other], before.warmths[other])
-        and @last_faults[other] == before.last_faults[other])
-  }
+  @pages.size == before.pages.size
+    and every other, page in @pages { other == plant or identical(page, before.pages[other]) }
 }
 
-// Whether a wire, the heater or the charger ended the plant's latest measurement.
+// Whether a wire, the heater or the charger stopped the plant's latest measurement.
 pub spec fn Logbook.is_broken(self, plant: Int) -> Bool {
-  0 <= plant < @last_faults.size and @last_faults[plant] is some(fault) and is_from_rig(fault)
+  0 <= plant < @pages.size and @pages[plant].rig_fault is not none
+}
+
+// Whether this hour has had that fault for the plant.
+pub spec fn Logbook.lists(self, plant: Int, fault: Fault) -> Bool {
+  0 <= plant < @pages.size and @pages[plant].tally.faults.has(fault)
 }
 
 pub spec fn Logbook.is_blank(self) -> Bool {
-  (every tally in @tallies { identical(tally, Tally()) })
-    and every own in @warmths { own.is_empty() }
+  every page in @pages { identical(page.tally, Tally()) and page.warmths.is_empty() }
 }
 
 pub spec fn Logbook.has_zeros_of(self, before: Logbook) -> Bool {
-  @probes.size == before.probes.size
-    and every plant, probe in @probes { identical(probe.zero, before.probes[plant].zero) }
+  @pages.size == before.pages.size
+    and every plant, page in @pages { identical(page.probe.zero, before.pages[plant].probe.zero) }
 }
 
 // Whether a night has been chosen, and it isn't this day's.
@@ -80,89 +95,90 @@ pub spec fn Logbook.ignores(self, day: Day) -> Bool {
 
 // Whether the choice of night stands, and if it isn't this day's, no probe has changed at all.
 pub spec fn Logbook.keeps_choice_of(self, before: Logbook, day: Day) -> Bool {
-  @chosen_night == before.chosen_night and if @ignores(day) { identical(@probes, before.probes) }
+  @chosen_night == before.chosen_night
+    and @pages.size == before.pages.size
+    and if @ignores(day) {
+      every plant, page in @pages { identical(page.probe, before.pages[plant].probe) }
+    }
 }
 
 pub spec fn Logbook.holds_only_tonight(self, day: Day, day_hour: Int) -> Bool {
-  every probe in @probes {
-    probe.holds_only_tonight(day, day_hour) and if @ignores(day) { probe.has_noted_nothing() }
+  every page in @pages {
+    page.probe.holds_only_tonight(day, day_hour)
+      and if @ignores(day) { page.probe.has_noted_nothing() }
   }
 }
 
-// Adds a finished measurement to its plant's hour, unless it's too faint or the probe too crooked.
-pub fn Logbook.record(edit self, plant: Size, warmth: Warmth, taken: Taken) -> ignorable Reading {
-  claim @differs_only_at(old self, plant)
-  claim if fails { identical(@tallies, old @tallies) }
-  claim @last_faults[plant] is none
-  claim identical(@warmths[plant], (old @warmths)[plant] + [warmth])
+// Adds a finished measurement to its plant's hour, and returns its reading. If it's too faint or
+// the probe too crooked, the hour gets that fault instead.
+pub fn Logbook.record(edit self, plant: Size, warmth: Warmth, taken: Taken) -> ignorable Reading? {
+  claim @differs_only_at(old self, plant) and not @is_broken(plant)
+  claim identical(@pages[plant].warmths, (old @pages)[plant].warmths + [warmth])
 
   // The probe is told of it unless another night was chosen.
   claim @keeps_choice_of(old self, taken.day)
   claim @ignores(taken.day) or Probe.observe called
 
-  // The reading is the one that this plant's own probe gives.
-  claim if (old @probes)[plant].read(warmth) returns reading {
-    succeeds and identical(result, reading)
+  // The reading or the fault is the one that this plant's own probe gives.
+  claim if (old @pages)[plant].probe.read(warmth) returns reading {
+    identical(result, some(reading))
   }
 
-  claim if (old @probes)[plant].read(warmth) fails { fails }
-
-  @warmths[plant].push(warmth)
-  @last_faults[plant] = none
-  if @chosen_night is none or @chosen_night == taken.day.date {
-    @probes[plant].observe(warmth, taken)
+  claim if (old @pages)[plant].probe.read(warmth) fails Fault(fault) {
+    result is none
+      and @lists(plant, fault)
+      and @pages[plant].tally.has_readings_of((old @pages)[plant].tally)
   }
 
-  reading = @probes[plant].read(warmth)
-  @tallies[plant].add(reading)
+  edit page = @pages[plant]
+  page.warmths.push(warmth)
+  page.rig_fault = none
+  if @chosen_night is none or @chosen_night == taken.day.date { page.probe.observe(warmth, taken) }
+
+  reading = page.probe.read(warmth) catch fault {
+    page.tally.add_fault(fault)
+    return none
+  }
+
+  page.tally.add(reading)
   reading
 }
 
-pub fn Logbook.record_fault(edit self, plant: Size, fault: Fault) {
-  claim @differs_only_at(old self, plant) and identical(@probes, old @probes)
-  claim @tallies[plant].faults.has(fault) and @tallies[plant].has_readings_of((old @tallies)[plant])
-  claim @last_faults[plant] == fault
+// Notes that a wire, the heater or the charger stopped a measurement.
+pub fn Logbook.record_rig_fault(edit self, plant: Size, fault: Fault) {
+  proved require is_from_rig(fault)
+  claim @differs_only_at(old self, plant) and @pages[plant].has_measurements_of((old @pages)[plant])
+  claim @lists(plant, fault) and @pages[plant].rig_fault == fault
 
-  @tallies[plant].add_fault(fault)
-  @last_faults[plant] = fault
+  @pages[plant].tally.add_fault(fault)
+  @pages[plant].rig_fault = fault
 }
 
-// This hour's faults. If none of the plant's measurements has ended in it, a wire, heater or
-// charger that stopped the latest one is taken to be broken still.
-pub fn Logbook.faults_of(self, plant: Size) -> List<Fault> {
-  // A repeat never takes the place of the hour's own faults, and is never a faint one.
-  claim result == @tallies[plant].faults
-    or (@tallies[plant].faults.is_empty() and @is_broken(plant))
-
-  if @tallies[plant].faults.is_empty()
-      and @last_faults[plant] is some(fault)
-      and not depends_on_zero(fault) {
-    return [fault]
-  }
-
-  @tallies[plant].faults
+spec fn Row.is_from(self, page: Page) -> Bool {
+  identical(@flow, page.tally.flow())
+    and @faults == page.faults()
+    and identical(@warmths, page.warmths)
+    and @zero_night == page.probe.zero?.night.date
 }
 
-spec fn Row.is_from(self, book: Logbook, plant: Int) -> Bool {
-  0 <= plant < book.tallies.size
-    and @plant == plant
-    and identical(@flow, book.tallies[plant].flow())
-    and @faults == book.faults_of(plant)
-    and identical(@warmths, book.warmths[plant])
-    and @zero_night == book.probes[plant].zero?.night.date
-}
-
-// Gives each plant's row for this hour.
+// Gives each plant's row for this hour, and leaves the pages blank for the next.
 pub fn Logbook.end_hour(edit self, day: Day, day_hour: DayHour) -> List<Row> {
-  claim if (old self).holds_only_tonight(day, day_hour) { @holds_only_tonight(day, day_hour + 1) }
-  claim every plant, probe in @probes { probe.has_zero_from((old @probes)[plant], day, day_hour) }
-  claim @is_blank() and @tallies.size == old @tallies.size and result.size == @tallies.size
+  claim @is_blank() and @pages.size == old @pages.size and result.size == @pages.size
   claim every plant, row in result {
-    row.is_from(old self, plant) and row.hour == hour_name(day.date, day_hour)
+    row.plant == plant
+      and row.hour == hour_name(day.date, day_hour)
+      and row.is_from((old @pages)[plant])
   }
+
+  // Only the end of a still night changes a zero, and nothing is carried over to the next one.
+  claim every plant, page in @pages {
+    page.probe.has_zero_from((old @pages)[plant].probe, day, day_hour)
+  }
+
+  claim if (old self).holds_only_tonight(day, day_hour) { @holds_only_tonight(day, day_hour + 1) }
 
   // A broken probe's hour has a fault, and a new hour doesn't mend it.
-  claim @last_faults == old @last_faults
+  claim every plant, page in @pages { page.rig_fault == (old @pages)[plant].rig_fault }
   claim every plant, row in result {
     if @is_broken(plant) { not row.faults.is_empty() }
   }
@@ -174,19 +190,19 @@ pub fn Logbook.end_hour(edit self, day: Day, day_hour: DayHour) -> List<Row> {
 
   name = hour_name(day.date, day_hour)
   var rows = List<Row>()
-  rows.reserve(@tallies.size)
-  for plant in 0..@tallies.size {
-    faults = @faults_of(plant)
-    tally = replace(edit @tallies[plant], Tally())
-    zero_night = @probes[plant].zero?.night.date
-    finding = @probes[plant].end_hour(day, day_hour)
+  rows.reserve(@pages.size)
+  for plant, edit page in @pages {
+    faults = page.faults()
+    tally = replace(edit page.tally, Tally())
+    zero_night = page.probe.zero?.night.date
+    finding = page.probe.end_hour(day, day_hour)
     rows.push(Row {
       hour: name,
       plant,
       flow: tally.flow(),
       zero_night,
       faults,
-      warmths: replace(edit @warmths[plant], []),
+      warmths: replace(edit page.warmths, []),
       finding: finding.map(found => Box.of(found)),
     })
   }

@@ -16,13 +16,11 @@ type Endings = List<(TwoPlants, Ending)> where it.size <= 4
 type Hours = List<Endings> where it.size <= 8
 
 fn Logbook.end_measurement(edit self, plant: Size, ending: Ending, day: Day) {
-  if ending.is_repeated and ending.fault is some(fault) { return @record_fault(plant, fault) }
+  if ending.is_repeated and ending.fault is some(fault) { return @record_rig_fault(plant, fault) }
 
   rise = if ending is :faint { 1.0 } else { 900.0 }
   warmth = Warmth { upper_rise: rise, lower_rise: rise, peak: none }
-  _ = @record(plant, warmth, Taken { day, pulsed: 0, finished: 99 }) catch fault {
-    @record_fault(plant, fault)
-  }
+  @record(plant, warmth, Taken { day, pulsed: 0, finished: 99 })
 }
 
 // Unlike a simulated wire, these faults come and go, in any order within an hour.

@@ -106,7 +106,7 @@ fn Logger.start_turn(edit self, plants: [Plant], now: Int) {
 // Whether each plant that was broken before, or has been found so since, is still taken to be,
 // unless a later measurement of it got through.
 spec fn remembers_breaks(book: Logbook, before: Logbook) -> Bool {
-  (every plant in 0..before.last_faults.size {
+  (every plant in 0..before.pages.size {
     not before.is_broken(plant) or book.is_broken(plant) or Logbook.record(_, plant) called
   })
     and after Lane.step(lane) failed _ {
@@ -138,15 +138,15 @@ fn Logger.serve(edit self, plants: [Plant], day: Day, now: Int, slot: Size) {
   // A finished measurement frees its lane, whatever the probe makes of it.
   claim every Lane.step returned warmth { (@lanes[slot] is none) == (warmth is not none) }
 
-  claim every Logbook.record(_, plant) failed fault { @book.tallies[plant].faults.has(fault) }
+  claim every Probe.read failed fault {
+    (old @lanes)[slot] is some(lane) and @book.lists(lane.plant, fault)
+  }
 
   // A fault is listed under its own plant, and ends the measurement. It changes no flow or zero.
   claim every Lane.step(lane) failed fault {
-    @book.tallies[lane.plant].faults.has(fault)
+    @book.lists(lane.plant, fault)
       and @lanes[slot] is none
-      and @book.tallies[lane.plant].has_readings_of((old @book).tallies[lane.plant])
-      and identical(@book.probes, old @book.probes)
-      and identical(@book.warmths, old @book.warmths)
+      and @book.pages[lane.plant].has_measurements_of((old @book).pages[lane.plant])
   }
 
   claim remembers_breaks(@book, old @book)
@@ -172,24 +172,23 @@ fn Logger.serve(edit self, plants: [Plant], day: Day, now: Int, slot: Size) {
     dawn = calendar.dawn_before(now)
     @book.record(plant, warmth, Taken { day, pulsed: lane.pulse_due - dawn, finished: now - dawn })
   } catch fault {
-    @book.record_fault(plant, fault)
+    @book.record_rig_fault(plant, fault)
   }
 
   @lanes[slot] = none
 }
 
 spec fn was_read_by(plant: Int, method: Method) -> Bool {
-  any Logbook.record(_, at) returned reading { at == plant and reading.method == method }
+  any Logbook.record(_, at) returned some(reading) { at == plant and reading.method == method }
 }
 
 // Whether the book has the methods of the readings so far and no others, and all the lanes' faults.
 spec fn is_up_to_date(book: Logbook) -> Bool {
-  (every plant, tally in book.tallies {
-    every method: Method { tally.has_reading_by(method) == was_read_by(plant, method) }
-  })
-    and every Lane.step(lane) failed fault {
-      lane.plant < book.tallies.size and book.tallies[lane.plant].faults.has(fault)
+  (every plant, page in book.pages {
+    every method: Method {
+      page.tally.has_reading_by(method) == was_read_by(plant, method)
     }
+  }) and every Lane.step(lane) failed fault { book.lists(lane.plant, fault) }
 }
 
 // Logs this hour of the run, and gives each plant's row for it.
@@ -201,9 +200,9 @@ fn Logger.log_hour(edit self, plants: [Plant], days: [Day], run_hour: RunHour) -
   claim @heaters.remembers_every_pulse() and @heaters.has_kept(old @heaters)
 
   // Only the end of a humid, windless night changes a zero.
-  claim every plant, probe in @book.probes {
-    probe.has_zero_from(
-      (old @book).probes[plant],
+  claim every plant, page in @book.pages {
+    page.probe.has_zero_from(
+      (old @book).pages[plant].probe,
       days[day_number_of(run_hour)],
       day_hour_of(run_hour),
     )
@@ -218,8 +217,8 @@ fn Logger.log_hour(edit self, plants: [Plant], days: [Day], run_hour: RunHour) -
   claim @book.holds_only_tonight(days[day_number_of(run_hour)], day_hour_of(run_hour) + 1)
 
   // Each plant has its row, which names the methods of this hour's readings of it, and no others.
-  proved require @book.is_blank() and @book.tallies.size == plants.size
-  claim @book.is_blank() and @book.tallies.size == plants.size and result.size == plants.size
+  proved require @book.is_blank() and @book.pages.size == plants.size
+  claim @book.is_blank() and @book.pages.size == plants.size and result.size == plants.size
   claim every plant, row in result {
     row.plant == plant
       and row.hour == calendar.hour_name(days[day_number_of(run_hour)].date, day_hour_of(run_hour))
@@ -242,7 +241,7 @@ fn Logger.log_hour(edit self, plants: [Plant], days: [Day], run_hour: RunHour) -
     invariant @heaters.remembers_every_pulse() and @heaters.has_kept(old @heaters)
     invariant @book.holds_only_tonight(day, day_hour) and @book.has_zeros_of(old @book)
     invariant @book.keeps_choice_of(old @book, day)
-    invariant is_up_to_date(@book) and @book.tallies.size == plants.size
+    invariant is_up_to_date(@book) and @book.pages.size == plants.size
     invariant remembers_breaks(@book, old @book)
 
     if now % seconds_per_turn == 0 and now + lane_seconds <= end { @start_turn(plants, now) }
@@ -252,7 +251,7 @@ fn Logger.log_hour(edit self, plants: [Plant], days: [Day], run_hour: RunHour) -
       invariant @heaters.remembers_every_pulse() and @heaters.has_kept(old @heaters)
       invariant @book.holds_only_tonight(day, day_hour) and @book.has_zeros_of(old @book)
       invariant @book.keeps_choice_of(old @book, day)
-      invariant is_up_to_date(@book) and @book.tallies.size == plants.size
+      invariant is_up_to_date(@book) and @book.pages.size == plants.size
       invariant remembers_breaks(@book, old @book)
 
       @serve(plants, day, now, slot)
@@ -316,7 +315,7 @@ pub fn run<E>(plants: [Plant], days: [Day], chosen_night: time.Date?, report: fn
 
   claim never uses Rig.fire except [Heaters.pulse]
   claim never uses Logbook.record except [Logger.serve]
-  claim never uses Logbook.record_fault except [Logger.serve]
+  claim never uses Logbook.record_rig_fault except [Logger.serve]
   claim never uses Probe.observe except [Logbook.record]
   claim never uses Tally.add except [Logbook.record]
 
@@ -327,7 +326,7 @@ pub fn run<E>(plants: [Plant], days: [Day], chosen_night: time.Date?, report: fn
     invariant logger.is_between_turns()
     invariant day_number_of(run_hour) >= days.size
       or logger.book.holds_only_tonight(days[day_number_of(run_hour)], day_hour_of(run_hour))
-    invariant logger.book.is_blank() and logger.book.tallies.size == plants.size
+    invariant logger.book.is_blank() and logger.book.pages.size == plants.size
     invariant logger.book.chosen_night == chosen_night
     invariant Logger.log_hour.calls.size == run_hour
 
