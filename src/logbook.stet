@@ -88,9 +88,22 @@ pub spec fn Logbook.has_zeros_of(self, before: Logbook) -> Bool {
     and every plant, page in @pages { identical(page.probe.zero, before.pages[plant].probe.zero) }
 }
 
-// Whether a night has been chosen, and it isn't this day's.
-pub spec fn Logbook.ignores(self, day: Day) -> Bool {
-  @chosen_night is some(date) and date != day.date
+pub spec fn Logbook.holds_only_tonight(self, day: Day, day_hour: Int) -> Bool {
+  every page in @pages { page.probe.holds_only_tonight(day, day_hour) }
+}
+
+// Whether the choice of night lets this day's give a zero. The probes are told of nothing that's
+// measured on any other day, so no other night finds anything.
+fn Logbook.heeds(self, day: Day) -> Bool { @chosen_night is none or @chosen_night == day.date }
+
+// Whether a night has been chosen, and it isn't this day's. This is spelled out to check `heeds`.
+spec fn Logbook.ignores(self, day: Day) -> Bool { @chosen_night is some(date) and date != day.date }
+
+// Whether nothing has been noted toward a zero, if another night than this day's was chosen.
+pub spec fn Logbook.holds_no_unchosen_night(self, day: Day) -> Bool {
+  if @ignores(day) {
+    every page in @pages { page.probe.has_noted_nothing() }
+  }
 }
 
 // Whether the choice of night stands, and if it isn't this day's, no probe has changed at all.
@@ -100,13 +113,6 @@ pub spec fn Logbook.keeps_choice_of(self, before: Logbook, day: Day) -> Bool {
     and if @ignores(day) {
       every plant, page in @pages { identical(page.probe, before.pages[plant].probe) }
     }
-}
-
-pub spec fn Logbook.holds_only_tonight(self, day: Day, day_hour: Int) -> Bool {
-  every page in @pages {
-    page.probe.holds_only_tonight(day, day_hour)
-      and if @ignores(day) { page.probe.has_noted_nothing() }
-  }
 }
 
 // Adds a finished measurement to its plant's hour, and returns its reading. If it's too faint or
@@ -130,11 +136,11 @@ pub fn Logbook.record(edit self, plant: Size, warmth: Warmth, taken: Taken) -> i
       and @pages[plant].tally.has_readings_of((old @pages)[plant].tally)
   }
 
+  if @heeds(taken.day) { @pages[plant].probe.observe(warmth, taken) }
+
   edit page = @pages[plant]
   page.warmths.push(warmth)
   page.rig_fault = none
-  if @chosen_night is none or @chosen_night == taken.day.date { page.probe.observe(warmth, taken) }
-
   reading = page.probe.read(warmth) catch fault {
     page.tally.add_fault(fault)
     return none
@@ -184,7 +190,7 @@ pub fn Logbook.end_hour(edit self, day: Day, day_hour: DayHour) -> List<Row> {
   }
 
   // If another night was chosen, this one finds nothing.
-  claim if (old self).holds_only_tonight(day, day_hour) {
+  claim if (old self).holds_no_unchosen_night(day) {
     @keeps_choice_of(old self, day) and every row in result { row.finds_only(@chosen_night) }
   }
 

@@ -209,6 +209,7 @@ fn Logger.log_hour(edit self, plants: [Plant], days: [Day], run_hour: RunHour) -
   }
 
   // If a night is chosen, no other changes a probe, or finds anything that could correct a total.
+  proved require @book.holds_no_unchosen_night(days[day_number_of(run_hour)])
   claim @book.keeps_choice_of(old @book, days[day_number_of(run_hour)])
   claim every row in result { row.finds_only(@book.chosen_night) }
 
@@ -326,6 +327,8 @@ pub fn run<E>(plants: [Plant], days: [Day], chosen_night: time.Date?, report: fn
     invariant logger.is_between_turns()
     invariant day_number_of(run_hour) >= days.size
       or logger.book.holds_only_tonight(days[day_number_of(run_hour)], day_hour_of(run_hour))
+    invariant day_number_of(run_hour) >= days.size
+      or logger.book.holds_no_unchosen_night(days[day_number_of(run_hour)])
     invariant logger.book.is_blank() and logger.book.pages.size == plants.size
     invariant logger.book.chosen_night == chosen_night
     invariant Logger.log_hour.calls.size == run_hour
