@@ -33,7 +33,7 @@ fn Band.limit(self, litres: F64, sapwood_cm2: F64) -> F64 {
 
 fn totals_of(trial: Trial) -> List<List<Total>> {
   var histories = List.filled(trial.plants.size, History())
-  for row in trial.log() { histories[row.plant].add(row) }
+  for own in trial.run() { histories[own.row.plant].add(own.raw, own.row.faults) }
   daily.totals(histories, trial.plants, trial.days.size)
 }
 

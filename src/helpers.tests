@@ -3,7 +3,7 @@ import time
 import ./daily { Total, Water }
 import ./fault { Fault }
 import ./history { Hour }
-import ./logbook { Row }
+import ./logbook { PlantHour, RawHour, Row }
 import ./logger
 import ./plants { Plant }
 import ./rig { Rig }
@@ -76,24 +76,21 @@ pub fn Trial.simulation(self) -> Simulation {
 }
 
 // Runs the logger on the caller's rig, which may wrap the simulation.
-pub fn Trial.log_on_rig(self) -> List<Row> {
-  var rows = List<Row>()
-  logger.run(@plants, @days, @chosen_night, hour => rows.extend(hour))
-  rows
+pub fn Trial.run_on_rig(self) -> List<PlantHour> {
+  var logged = List<PlantHour>()
+  logger.run(@plants, @days, @chosen_night, hour => logged.extend(hour))
+  logged
 }
 
-pub fn Trial.log(self) -> List<Row> {
-  with Rig = @simulation() { @log_on_rig() }
+pub fn Trial.run(self) -> List<PlantHour> {
+  with Rig = @simulation() { @run_on_rig() }
 }
 
-// The hourly rows of a sunny trial.
-pub fn log(
-  plants: [Plant],
-  stems: [Stem],
-  nights: [Str],
-  chosen_night: time.Date? = none,
-) -> List<Row> {
-  Trial { ..sunny_trial(plants, stems, nights), chosen_night }.log()
+pub fn rows_in(logged: [PlantHour]) -> List<Row> { logged.map(own => own.row) }
+
+// The hourly log of a sunny trial.
+pub fn log(plants: [Plant], stems: [Stem], nights: [Str]) -> List<Row> {
+  rows_in(sunny_trial(plants, stems, nights).run())
 }
 
 pub fn rows_of(rows: [Row], plant: Size) -> List<Row> { rows.filter(row => row.plant == plant) }
@@ -101,8 +98,9 @@ pub fn rows_of(rows: [Row], plant: Size) -> List<Row> { rows.filter(row => row.p
 pub fn speed_of(flow: Flow?) -> F64 { flow?.cm_per_hour else panic("there's no flow") }
 
 // A stand-in for the first plant's first hour.
-pub fn row_with(flow: Flow? = none, faults: [Fault] = []) -> Row {
-  Row { hour: "2027-01-01T06:00", plant: 0, flow, zero_night: none, faults }
+pub fn hour_with(flow: Flow? = none, faults: [Fault] = []) -> PlantHour {
+  row = Row { hour: "2027-01-01T06:00", plant: 0, flow, zero_night: none, faults }
+  PlantHour { row, raw: RawHour {} }
 }
 
 // A stand-in for a plant's day, with no zero and no fault.

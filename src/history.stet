@@ -2,7 +2,7 @@
 // probe's first still night is known.
 import time
 import ./fault { Fault, is_from_rig, is_rig_fault }
-import ./logbook { Row }
+import ./logbook { RawHour }
 import ./probe { Finding, Probe }
 import ./tally { Flow, Tally }
 import ./velocity { Method, Warmth }
@@ -49,29 +49,30 @@ fn add_outage(edit outages: List<Outage>, run_hour: Size, fault: Fault) {
   }
 }
 
-// Call this with the plant's row for each hour of the run, in order.
-pub fn History.add(edit self, row: Row) {
+// Call this for each of the plant's hours, in order, with the faults that were logged in it. Only
+// the rig's are kept, since reading the warmths again finds the others.
+pub fn History.add(edit self, raw: RawHour, faults: [Fault]) {
   claim @hours == old @hours + 1 and identical(@entries[..old @entries.size], old @entries)
 
   // The rig's own faults are kept, and no earlier one is lost.
-  claim every fault in row.faults {
+  claim every fault in faults {
     if is_from_rig(fault) { covers(@outages, old @hours, fault) }
   }
 
   claim keeps_all(@outages, old @outages)
 
-  // It keeps no finding but the row's.
+  // It keeps no finding but this hour's.
   claim every entry in @entries[old @entries.size..] {
-    if entry.event is :found(finding) { identical(row.finding, some(finding)) }
+    if entry.event is :found(finding) { identical(raw.finding, some(finding)) }
   }
 
   run_hour = @hours
-  for warmth in row.warmths { @entries.push(Entry { run_hour, event: :measured(warmth) }) }
-  for fault in row.faults {
+  for warmth in raw.warmths { @entries.push(Entry { run_hour, event: :measured(warmth) }) }
+  for fault in faults {
     if is_rig_fault(fault) { add_outage(edit @outages, run_hour, fault) }
   }
 
-  if row.finding is some(finding) { @entries.push(Entry { run_hour, event: :found(finding) }) }
+  if raw.finding is some(finding) { @entries.push(Entry { run_hour, event: :found(finding) }) }
   @hours += 1
 }
 

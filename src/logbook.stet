@@ -8,23 +8,29 @@ import ./tally { Flow, Tally }
 import ./velocity { Method, Reading, Warmth }
 import ./weather { Day }
 
-// One plant's hour.
+// What the hourly log prints of one plant's hour.
 pub data Row {
   hour: Text,
   plant: Size,
   flow: Flow?,
   zero_night: time.Date?,  // The night whose zero the hour's readings used.
   faults: List<Fault>,
+}
+
+// What the probe gave in that hour, from which the hour can be read again with another zero.
+pub data RawHour {
   warmths: List<Warmth> = [],     // Of each finished measurement, whether or not it gave a reading.
   finding: Box<Finding>? = none,  // Of a still night that ended with this hour.
 }
+
+pub data PlantHour { row: Row, raw: RawHour }
 
 pub spec fn Row.names(self, method: Method) -> Bool {
   @flow is some(flow) and flow.methods.has(method)
 }
 
 // Whether any finding that it has is from the chosen night, if there is one.
-pub spec fn Row.finds_only(self, chosen_night: time.Date?) -> Bool {
+pub spec fn RawHour.finds_only(self, chosen_night: time.Date?) -> Bool {
   if @finding is some(finding) and chosen_night is some(date) { finding.value.night.date == date }
 }
 
@@ -160,20 +166,20 @@ pub fn Logbook.record_rig_fault(edit self, plant: Size, fault: Fault) {
   @pages[plant].rig_fault = fault
 }
 
-spec fn Row.is_from(self, page: Page) -> Bool {
-  identical(@flow, page.tally.flow())
-    and @faults == page.faults()
-    and identical(@warmths, page.warmths)
-    and @zero_night == page.probe.zero?.night.date
+spec fn PlantHour.is_from(self, page: Page) -> Bool {
+  identical(@row.flow, page.tally.flow())
+    and @row.faults == page.faults()
+    and @row.zero_night == page.probe.zero?.night.date
+    and identical(@raw.warmths, page.warmths)
 }
 
-// Gives each plant's row for this hour, and leaves the pages blank for the next.
-pub fn Logbook.end_hour(edit self, day: Day, day_hour: DayHour) -> List<Row> {
+// Gives each plant's hour as it ends, and leaves the pages blank for the next.
+pub fn Logbook.end_hour(edit self, day: Day, day_hour: DayHour) -> List<PlantHour> {
   claim @is_blank() and @pages.size == old @pages.size and result.size == @pages.size
-  claim every plant, row in result {
-    row.plant == plant
-      and row.hour == hour_name(day.date, day_hour)
-      and row.is_from((old @pages)[plant])
+  claim every plant, own in result {
+    own.row.plant == plant
+      and own.row.hour == hour_name(day.date, day_hour)
+      and own.is_from((old @pages)[plant])
   }
 
   // Only the end of a still night changes a zero, and nothing is carried over to the next one.
@@ -185,33 +191,26 @@ pub fn Logbook.end_hour(edit self, day: Day, day_hour: DayHour) -> List<Row> {
 
   // A broken probe's hour has a fault, and a new hour doesn't mend it.
   claim every plant, page in @pages { page.rig_fault == (old @pages)[plant].rig_fault }
-  claim every plant, row in result {
-    if @is_broken(plant) { not row.faults.is_empty() }
+  claim every plant, own in result {
+    if @is_broken(plant) { not own.row.faults.is_empty() }
   }
 
   // If another night was chosen, this one finds nothing.
   claim if (old self).holds_no_unchosen_night(day) {
-    @keeps_choice_of(old self, day) and every row in result { row.finds_only(@chosen_night) }
+    @keeps_choice_of(old self, day) and every own in result { own.raw.finds_only(@chosen_night) }
   }
 
   name = hour_name(day.date, day_hour)
-  var rows = List<Row>()
-  rows.reserve(@pages.size)
+  var ended = List<PlantHour>()
+  ended.reserve(@pages.size)
   for plant, edit page in @pages {
-    faults = page.faults()
-    tally = replace(edit page.tally, Tally())
     zero_night = page.probe.zero?.night.date
-    finding = page.probe.end_hour(day, day_hour)
-    rows.push(Row {
-      hour: name,
-      plant,
-      flow: tally.flow(),
-      zero_night,
-      faults,
-      warmths: replace(edit page.warmths, []),
-      finding: finding.map(found => Box.of(found)),
-    })
+    row = Row { hour: name, plant, flow: page.tally.flow(), zero_night, faults: page.faults() }
+    page.tally = Tally()
+    finding = page.probe.end_hour(day, day_hour).map(found => Box.of(found))
+    raw = RawHour { warmths: replace(edit page.warmths, []), finding }
+    ended.push(PlantHour { row, raw })
   }
 
-  rows
+  ended
 }

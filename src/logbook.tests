@@ -31,14 +31,14 @@ test "an hour has its own faults, or with no measurement, the rig's latest one" 
     for endings in [busy, [], []] {
       for (plant, ending) in endings { book.end_measurement(plant, ending, day) }
       so_far.extend(endings)
-      for plant, row in book.end_hour(day, hour) {
+      for plant, own in book.end_hour(day, hour) {
         var shown = endings.filter(((at, _)) => at == plant).map(((_, ending)) => ending)
         if shown.is_empty() and so_far.last_where(((at, _)) => at == plant) is some((_, latest)) {
           if latest.is_repeated { shown.push(latest) }
         }
 
-        expect row.faults == Set.of(shown.filter_map(ending => ending.fault)).keys()
-        expect (row.flow?.readings else 0) == shown.count(ending => ending is :read)
+        expect own.row.faults == Set.of(shown.filter_map(ending => ending.fault)).keys()
+        expect (own.row.flow?.readings else 0) == shown.count(ending => ending is :read)
       }
 
       hour += 1

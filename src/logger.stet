@@ -9,7 +9,7 @@ import ./calendar {
 }
 import ./heaters { Heaters, is_within_cap }
 import ./lane { Lane }
-import ./logbook { Logbook, Row }
+import ./logbook { Logbook, PlantHour }
 import ./measurement { seconds_after, seconds_before }
 import ./plants { Plant }
 import ./probe { Probe, Taken }
@@ -191,8 +191,8 @@ spec fn is_up_to_date(book: Logbook) -> Bool {
   }) and every Lane.step(lane) failed fault { book.lists(lane.plant, fault) }
 }
 
-// Logs this hour of the run, and gives each plant's row for it.
-fn Logger.log_hour(edit self, plants: [Plant], days: [Day], run_hour: RunHour) -> List<Row> {
+// Logs this hour of the run, and gives each plant's part of it.
+fn Logger.log_hour(edit self, plants: [Plant], days: [Day], run_hour: RunHour) -> List<PlantHour> {
   proved require day_number_of(run_hour) < days.size <= calendar.most_days
   proved require @is_on_schedule(plants, first_second_of(run_hour), served: 0)
     and @is_between_turns()
@@ -211,7 +211,7 @@ fn Logger.log_hour(edit self, plants: [Plant], days: [Day], run_hour: RunHour) -
   // If a night is chosen, no other changes a probe, or finds anything that could correct a total.
   proved require @book.holds_no_unchosen_night(days[day_number_of(run_hour)])
   claim @book.keeps_choice_of(old @book, days[day_number_of(run_hour)])
-  claim every row in result { row.finds_only(@book.chosen_night) }
+  claim every own in result { own.raw.finds_only(@book.chosen_night) }
 
   // Each night's zero is made from that night's measurements, and none that's left from another.
   proved require @book.holds_only_tonight(days[day_number_of(run_hour)], day_hour_of(run_hour))
@@ -220,19 +220,20 @@ fn Logger.log_hour(edit self, plants: [Plant], days: [Day], run_hour: RunHour) -
   // Each plant has its row, which names the methods of this hour's readings of it, and no others.
   proved require @book.is_blank() and @book.pages.size == plants.size
   claim @book.is_blank() and @book.pages.size == plants.size and result.size == plants.size
-  claim every plant, row in result {
-    row.plant == plant
-      and row.hour == calendar.hour_name(days[day_number_of(run_hour)].date, day_hour_of(run_hour))
-      and every method: Method { row.names(method) == was_read_by(plant, method) }
+  claim every plant, own in result {
+    own.row.plant == plant
+      and own.row.hour
+        == calendar.hour_name(days[day_number_of(run_hour)].date, day_hour_of(run_hour))
+      and every method: Method { own.row.names(method) == was_read_by(plant, method) }
   }
 
   // No broken wire or heater that it finds is left out.
-  claim every Lane.step(lane) failed fault { result[lane.plant].faults.has(fault) }
+  claim every Lane.step(lane) failed fault { result[lane.plant].row.faults.has(fault) }
 
   // From then on, no hour is without a fault until a later measurement gets through.
   claim remembers_breaks(@book, old @book)
-  claim every plant, row in result {
-    if @book.is_broken(plant) { not row.faults.is_empty() }
+  claim every plant, own in result {
+    if @book.is_broken(plant) { not own.row.faults.is_empty() }
   }
 
   (day, day_hour) = (days[day_number_of(run_hour)], day_hour_of(run_hour))
@@ -265,7 +266,12 @@ fn Logger.log_hour(edit self, plants: [Plant], days: [Day], run_hour: RunHour) -
 // Logs from the first day's dawn to the end of the last one's night, and reports each hour as it
 // ends. A measurement belongs to the hour in which it's finished. If a night is chosen, the probes
 // take their zeros from that one alone, and only if it's still.
-pub fn run<E>(plants: [Plant], days: [Day], chosen_night: time.Date?, report: fn([Row]) fails E) {
+pub fn run<E>(
+  plants: [Plant],
+  days: [Day],
+  chosen_night: time.Date?,
+  report: fn([PlantHour]) fails E,
+) {
   require days.size <= calendar.most_days
 
   // No pulse exceeds its energy cap, by the reading of the capacitor that was just taken. This

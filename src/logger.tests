@@ -6,8 +6,9 @@ import random
 import time
 import ./fault { Fault }
 import ./helpers {
-  Trial, is_near, log, plant, rows_of, speed_of, straight_stem, sunny_days, sunny_trial,
+  Trial, is_near, log, plant, rows_in, rows_of, speed_of, straight_stem, sunny_days, sunny_trial,
 }
+import ./logbook { RawHour }
 import ./measurement { Measurement }
 import ./plants { Thousandths }
 import ./stems { Part, Stem }
@@ -85,12 +86,12 @@ test "breaking every other probe changes nothing at all for the rest" {
 
   // Without noise, a plant's rows depend on nothing but its own stem and its turns at the rig.
   quiet = Trial { ..sunny_trial(plants, sound, ["yes,yes"]), has_noise: false }
-  (expected, actual) = (quiet.log(), Trial { ..quiet, stems: damaged }.log())
-  for at, row in actual {
-    if row.plant % 2 == 0 { expect row == expected[at] }
+  (expected, actual) = (quiet.run(), Trial { ..quiet, stems: damaged }.run())
+  for at, own in actual {
+    if own.row.plant % 2 == 0 { expect own == expected[at] }
   }
 
-  for row in actual.last_items(41).filter(row => row.plant % 2 == 1) {
+  for row in rows_in(actual).last_items(41).filter(row => row.plant % 2 == 1) {
     expect row.flow is none and row.faults.map(fault => fault.name) == ["{part}_wire"]
 
     // Only those that lasted into the night have a zero.
@@ -99,7 +100,8 @@ test "breaking every other probe changes nothing at all for the rest" {
 }
 
 test "a runaway charger costs the readings, and not the plant" {
-  rows = Trial { ..sunny_trial([plant("a")], [straight_stem(20.0)]), charger_gain: 1.5 }.log()
+  trial = Trial { ..sunny_trial([plant("a")], [straight_stem(20.0)]), charger_gain: 1.5 }
+  rows = rows_in(trial.run())
   expect rows.all(row => row.flow is none and row.faults == [Fault.overcharged])
 }
 
@@ -164,19 +166,24 @@ test "a crooked probe is wrong until a still night, and right by both methods af
   }
 }
 
-test "a row has the warmth of each measurement, and what a still night found as it ended" {
+test "an hour has the warmth of each measurement, and what a still night found as it ended" {
   sound = straight_stem(20.0)
   stems = [sound, Stem { ..sound, lower_mm: 30.0 }, Stem { ..sound, breaks: :heater }]
-  rows = log(List.filled(3, plant("a")), stems, ["yes,no", "yes,yes"])
-  (read, faint, broken) = (rows_of(rows, 0), rows_of(rows, 1), rows_of(rows, 2))
-  expect read.all(row => row.warmths.size == row.flow?.readings)
-  expect faint.all(row => row.flow is none and row.warmths.size is 3 | 4)
-  expect broken.all(row => row.warmths.is_empty())
+  logged = sunny_trial(List.filled(3, plant("a")), stems, ["yes,no", "yes,yes"]).run()
+  for own in logged {
+    match own.row.plant {
+      0 => { expect own.raw.warmths.size == own.row.flow?.readings }
+      1 => {
+        expect own.row.flow is none and own.raw.warmths.size is 3 | 4
+      }
+      else => { expect own.raw.warmths.is_empty() }
+    }
+  }
 
-  findings = rows.filter(row => row.finding is not none)
-  expect findings.map(row => "{row.hour} {row.plant}")
+  findings = logged.filter(own => own.raw.finding is not none)
+  expect findings.map(own => "{own.row.hour} {own.row.plant}")
     == ["2027-01-03T04:00 0", "2027-01-03T04:00 1"]
-  expect findings.all(row => row.finding?.night.date == time.Date.of(2027, 1, 2))
+  expect findings.all(own => own.raw.finding?.night.date == time.Date.of(2027, 1, 2))
 }
 
 // Whatever the probe and however weak the pulse, a number that's printed can be trusted. And a
@@ -266,7 +273,7 @@ test "a pulse that comes late puts off the next one, and the log goes on" {
   delay = each(59s, 61s, 10m, 40m)
   trial = sunny_trial([plant("a")], [straight_stem(20.0)])
   rows = with Rig = trial.simulation() {
-    with Rig = Stalling { delay } { trial.log_on_rig() }
+    with Rig = Stalling { delay } { rows_in(trial.run_on_rig()) }
   }
 
   expect rows.size == 24
@@ -292,9 +299,11 @@ test "what the chosen night finds holds from 05:00 on, and no other night finds 
   chosen_night = time.Date.of(2027, 1, 1 + number)
   sound = straight_stem(20.0)
   stems = [Stem { ..sound, upper_mm: 6.9, lower_mm: 5.4 }, Stem { ..sound, lower_mm: 9.0 }]
-  rows = log(List.filled(2, plant("a")), stems, three_still_nights, chosen_night: chosen_night)
+  trial = sunny_trial(List.filled(2, plant("a")), stems, three_still_nights)
+  logged = Trial { ..trial, chosen_night }.run()
+  rows = rows_in(logged)
   (bent, far, from) = (rows_of(rows, 0), rows_of(rows, 1), number * 24 + 23)
-  for at, row in rows { expect (row.finding is not none) == (at / 2 == from - 1) }
+  for at, own in logged { expect (own.raw.finding is not none) == (at / 2 == from - 1) }
 
   // Until then, they're read as straight.
   expect rows[..2 * from].all(row => row.zero_night is none and row.faults.is_empty())
@@ -305,28 +314,33 @@ test "what the chosen night finds holds from 05:00 on, and no other night finds 
 
 test "the chosen night finds just what it would have found anyway" {
   chosen_night = time.Date.of(2027, 1, 2)
-  (plants, stems) = ([plant("a")], [Stem { ..straight_stem(20.0), upper_mm: 6.9 }])
-  usual = log(plants, stems, three_still_nights)
-  chosen = log(plants, stems, three_still_nights, chosen_night: chosen_night)
-  expect chosen[46].finding is not none and chosen[46].finding == usual[46].finding
+  stem = Stem { ..straight_stem(20.0), upper_mm: 6.9 }
+  trial = sunny_trial([plant("a")], [stem], three_still_nights)
+  (usual, chosen) = (trial.run(), Trial { ..trial, chosen_night }.run())
+  expect chosen[46].raw.finding is not none and chosen[46].raw.finding == usual[46].raw.finding
 
-  // The rows are then the same until the next night would have ended with a new zero.
-  expect chosen[47..70] == usual[47..70] and chosen[70] == Row { ..usual[70], finding: none }
+  // The hours are then the same until the next night would have ended with a new zero.
+  expect chosen[47..70] == usual[47..70] and chosen[70].row == usual[70].row
+  expect chosen[70].raw == RawHour { ..usual[70].raw, finding: none }
 }
 
 // It's measured at 06:00, 22:00 and 14:00, and then again, so it misses every second night.
 test "no other night stands in for a probe that wasn't measured in the chosen one" {
-  (plants, stems) = ([Plant { ..plant("a"), cooling_minutes: 960 }], [straight_stem(20.0)])
-  expect log(plants, stems, three_still_nights).count(row => row.finding is not none) == 2
+  plants = [Plant { ..plant("a"), cooling_minutes: 960 }]
+  trial = sunny_trial(plants, [straight_stem(20.0)], three_still_nights)
+  expect trial.run().count(own => own.raw.finding is not none) == 2
 
-  rows = log(plants, stems, three_still_nights, chosen_night: time.Date.of(2027, 1, 2))
-  expect rows.all(row => row.zero_night is none and row.finding is none and row.faults.is_empty())
+  logged = Trial { ..trial, chosen_night: time.Date.of(2027, 1, 2) }.run()
+  for own in logged {
+    expect own.row.zero_night is none and own.raw.finding is none and own.row.faults.is_empty()
+  }
 }
 
 test "choosing a night doesn't make it still" {
   nights = ["yes,yes", each("yes,no", "no,yes", "no,no"), "yes,yes"]
-  rows = log([plant("a")], [straight_stem(20.0)], nights, chosen_night: time.Date.of(2027, 1, 2))
-  expect rows.all(row => row.zero_night is none and row.finding is none)
+  trial = sunny_trial([plant("a")], [straight_stem(20.0)], nights)
+  logged = Trial { ..trial, chosen_night: time.Date.of(2027, 1, 2) }.run()
+  expect logged.all(own => own.row.zero_night is none and own.raw.finding is none)
 }
 
 // A rig that notes each charge and each pulse, with its time.
@@ -349,7 +363,7 @@ Recording is Rig {
 fn pulses_of(trial: Trial) -> List<Text> {
   var recording = Recording {}
   with Rig = trial.simulation() {
-    with Rig = edit recording { _ = trial.log_on_rig() }
+    with Rig = edit recording { _ = trial.run_on_rig() }
   }
 
   recording.notes

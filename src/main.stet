@@ -56,16 +56,17 @@ fn read_text(file: cli.File) -> Text {
 
 fn run(options: Options) {
   // The rows that are written out are the ones that the logger has just made.
-  claim before report.hourly(rows) {
-    last logger.Logger.log_hour returned logged and identical(rows, logged)
+  claim before report.hourly(printed) {
+    last logger.Logger.log_hour returned logged and identical(printed, logged)
   }
 
-  claim before History.add(_, row) {
-    last logger.Logger.log_hour returned logged and any own in logged { identical(row, own) }
+  claim before History.add(_, raw, faults) {
+    last logger.Logger.log_hour returned logged
+      and any own in logged { identical(raw, own.raw) and faults == own.row.faults }
   }
 
   // If a night is chosen, nothing that another one found reaches a total.
-  claim before History.add(_, row) { row.finds_only(options.zero_night) }
+  claim before History.add(_, raw) { raw.finds_only(options.zero_night) }
 
   // Whatever the report and the night, the logger and the rig get the input as it was given.
   claim before logger.run(plot, days, chosen_night) {
@@ -123,10 +124,12 @@ fn run(options: Options) {
     print(options.grouping.header)
     var histories = List.filled(plot.size, History())
     with Rig = Simulation(plot, hidden, days, options.seed) {
-      logger.run(plot, days, options.zero_night, rows => {
+      logger.run(plot, days, options.zero_night, logged => {
         match options.grouping {
-          :hour => print(report.hourly(rows, plot))
-          :day | :variety => for row in rows { histories[row.plant].add(row) }
+          :hour => print(report.hourly(logged, plot))
+          :day | :variety => for own in logged {
+            histories[own.row.plant].add(own.raw, own.row.faults)
+          }
         }
       })
     }

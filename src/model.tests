@@ -1,10 +1,10 @@
-// The reports by day and by variety, worked out slowly from the hourly rows by the rules in
+// The reports by day and by variety, worked out slowly from the logged hours by the rules in
 // README.md and NOTES.md. The model shares only the logger and the probe with the real code.
 import random
 import time
 import server/scenarios { run_command, write_file }
-import ./helpers { log, sunny_days }
-import ./logbook { Row }
+import ./helpers { sunny_trial }
+import ./logbook { PlantHour, RawHour }
 import ./main { days_header, plants_header, with_tool }
 import ./plants { Plant }
 import ./probe { Probe }
@@ -18,16 +18,16 @@ type Amount { value: F64, methods: List<Text> }
 type ModelHour { grams: Amount?, faults: List<Text>, zero_night: Text, is_filled: Bool = false }
 type ModelDay { litres: Amount?, is_unzeroed: Bool, line: Text }
 
-// `rows` are one plant's. The finding that applies is the last before the hour, or else the first.
-fn corrected_hour(rows: [Row], at: Size, plant: Plant) -> ModelHour {
+// `logged` is one plant's. The finding that applies is the last before the hour, or else the first.
+fn corrected_hour(logged: [PlantHour], at: Size, plant: Plant) -> ModelHour {
   var probe = Probe()
-  if rows.filter_map(row => row.finding).first() is some(first) { probe.apply(first.value) }
-  for finding in rows[..at].filter_map(row => row.finding) { probe.apply(finding.value) }
+  if logged.filter_map(own => own.raw.finding).first() is some(first) { probe.apply(first.value) }
+  for finding in logged[..at].filter_map(own => own.raw.finding) { probe.apply(finding.value) }
 
-  var faults: List<Text> = rows[at].faults.map(fault => "{fault}")
+  var faults: List<Text> = logged[at].row.faults.map(fault => "{fault}")
   faults.retain(name => name.ends_with("_wire") or name.ends_with("charged"))
   var speeds = List<F64>(), methods = List<Text>()
-  for warmth in rows[at].warmths {
+  for warmth in logged[at].raw.warmths {
     reading = probe.read(warmth) catch fault {
       faults.push(fault.name)
       continue
@@ -112,15 +112,18 @@ fn variety_line(day: Day, variety: Str, own: [ModelDay]) -> Text {
     + "{counted.size},{unzeroed},{own.size - counted.size}\n"
 }
 
-// Takes the rows of a run with no night chosen, and forgets what all the other nights found.
-fn with_only_night(rows: [Row], date: time.Date) -> List<Row> {
-  rows.map(row => if row.finding?.night.date == date { row } else { Row { ..row, finding: none } })
+// Takes the hours of a run with no night chosen, and forgets what all the other nights found.
+fn with_only_night(logged: [PlantHour], date: time.Date) -> List<PlantHour> {
+  logged.map(own => {
+    if own.raw.finding?.night.date == date { return own }
+    PlantHour { ..own, raw: RawHour { ..own.raw, finding: none } }
+  })
 }
 
 // The two reports, without their headers. No name or variety may need quotes.
-fn reports(rows: [Row], plants: [Plant], days: [Day]) -> (Text, Text) {
+fn reports(logged: [PlantHour], plants: [Plant], days: [Day]) -> (Text, Text) {
   hours = List.filled_by(plants.size, plant => {
-    own = rows.filter(row => row.plant == plant)
+    own = logged.filter(hour => hour.row.plant == plant)
     with_gaps_filled(List.filled_by(own.size, at => corrected_hour(own, at, plants[plant])))
   })
 
@@ -173,15 +176,15 @@ test "the reports by day and by variety agree with a plain model" with scenarios
   )
 
   text = plants_header + random_plant_rows(seed)
-  (plot, days) = (plants.parse(text), sunny_days(nights))
-  var rows = log(plot, stems.parse(text), nights), command = "plants days"
+  trial = sunny_trial(plants.parse(text), stems.parse(text), nights)
+  var logged = trial.run(), command = "plants days"
   if chosen_night is some(date) {
-    rows = with_only_night(rows, date)
+    logged = with_only_night(logged, date)
     command.add(" --zero-night {date}")
   }
 
-  (by_day, by_variety) = reports(rows, plot, days)
-  day_rows = List.filled_by(days.size, at => "{days[at].date},100,{nights[at]}\n")
+  (by_day, by_variety) = reports(logged, trial.plants, trial.days)
+  day_rows = List.filled_by(nights.size, at => "{trial.days[at].date},100,{nights[at]}\n")
   with_tool(() => {
     write_file("plants", text)
     write_file("days", days_header + day_rows.join(""))

@@ -3,7 +3,7 @@ import csv
 import time
 import ./daily { Total, Water }
 import ./fault { Fault }
-import ./logbook { Row }
+import ./logbook { PlantHour, Row }
 import ./plants { Plant }
 import ./tally { Methods }
 import ./varieties { Summary }
@@ -100,13 +100,13 @@ fn as_csv<T, n>(items: [T], cells_for: fn(T) -> [Text; n]) -> Text {
   out.take_text()
 }
 
-pub fn hourly(rows: [Row], plants: [Plant]) -> Text {
+pub fn hourly(logged: [PlantHour], plants: [Plant]) -> Text {
   // Whatever the plants are called, a CSV reader finds a line for each row, which names its method.
   claim csv.rows(result, ',') returns lines
-    and lines.size == rows.size
-    and every at in 0..rows.size { shows(lines[at], rows[at], plants) }
+    and lines.size == logged.size
+    and every at in 0..logged.size { shows(lines[at], logged[at].row, plants) }
 
-  as_csv(rows, row => cells_of(row, plants))
+  as_csv(logged, own => cells_of(own.row, plants))
 }
 
 // Whether the two cells are these litres and their methods, or are both empty if there are none.

@@ -1,11 +1,11 @@
-import ./helpers { plant, row_with, total_with }
+import ./helpers { hour_with, plant, total_with }
 import ./tally { Flow }
 
 const new_year = time.Date.of(2027, 1, 1) else panic("it is a date")
 
 test "a flow is printed with its method" {
   (methods, label) = each((tally.Methods.ratio, "ratio"), (:peak, "peak"), (:both, "ratio+peak"))
-  expect hourly([row_with(Flow { cm_per_hour: -4.18, methods, readings: 3 })], [plant("a")])
+  expect hourly([hour_with(Flow { cm_per_hour: -4.18, methods, readings: 3 })], [plant("a")])
     == "2027-01-01T06:00,a,Typica,-28.0,-4.18,{label},3,,\n"
 }
 
@@ -14,12 +14,13 @@ test "a flow that rounds to nothing has no sign" {
 }
 
 test "an hour with no reading has its faults and no number" {
-  row = row_with(faults: [:heater_wire, :upper_wire])
-  expect hourly([row], [plant("a")]) == "2027-01-01T06:00,a,Typica,,,,0,,heater_wire upper_wire\n"
+  broken = hour_with(faults: [:heater_wire, :upper_wire])
+  expect hourly([broken], [plant("a")])
+    == "2027-01-01T06:00,a,Typica,,,,0,,heater_wire upper_wire\n"
 }
 
 test "a name can't break the table" {
-  expect hourly([row_with()], [plant("a,b")]) == "2027-01-01T06:00,\"a,b\",Typica,,,,0,,\n"
+  expect hourly([hour_with()], [plant("a,b")]) == "2027-01-01T06:00,\"a,b\",Typica,,,,0,,\n"
 }
 
 test "litres have three decimals, and no sign if they round to nothing" {
