@@ -43,11 +43,11 @@ fn expect_plants(rows: [TypedRow], layout: Layout) {
     return
   }
 
-  (plot, hidden) = (plants.parse(text), stems.parse(text))
-  expect plot.size == rows.size and hidden.size == rows.size
+  (plot, simulated) = (plants.parse(text), stems.parse(text))
+  expect plot.size == rows.size and simulated.size == rows.size
   for at, row in rows {
     expect plot[at].name == "p{at}" and row.label.value == plot[at].variety[..]
-    expect hidden[at].noon_cm_per_hour == F64(at)
+    expect simulated[at].noon_cm_per_hour == F64(at)
   }
 }
 
