@@ -1,7 +1,7 @@
 // Takes one measurement of one plant, a second at a time. It's the only source of the warmth that
 // becomes a flow or a zero, and it gives none unless the heater and both needles worked throughout.
 import ./fault { Fault, is_from_rig }
-import ./heaters { Heaters, start_charging }
+import ./heaters { Heaters, is_within_cap, start_charging }
 import ./measurement { Measurement, Second, is_off_scale, seconds_after, seconds_before }
 import ./plants { Plant }
 import ./rig { Rig }
@@ -36,6 +36,16 @@ pub fn Lane.step(edit self, edit heaters: Heaters, plants: [Plant]) -> Warmth? {
       and (any Rig.convert(channel) returned count {
         channel == :lower(old @plant) and count == lower
       })
+  }
+
+  // Its one pulse is within the cap and into a cool stem, by readings that were just taken.
+  claim before Rig.fire(at) {
+    Rig.fire never called
+      and last Rig.convert(channel) returned millivolts
+      and channel is :capacitor
+      and is_within_cap(millivolts, plants[at])
+      and last Rig.now returned time_now
+      and (old heaters).has_cooled(plants, at, time_now)
   }
 
   // It gets to the end a second at a time, and only by way of a pulse that had no fault.

@@ -3,9 +3,14 @@
 // Each second is cut into 40 slots of 25 ms, and a measurement has the same slot, its lane, in each
 // of its 160 seconds. That's time for two conversions, so its samples fall whole seconds from its
 // pulse. The lanes start 4 seconds apart, which gives each the capacitor to itself.
+//
+// `run` claims the rules that users rely on, `log_hour` what an hour does to keep them, and `serve`
+// what a slot does. The last two group their claims by rule: the schedule, cooling, the zero, the
+// choice of night, the method and faults.
 import time
 import ./calendar {
-  RunHour, day_hour_of, day_number_of, first_hour_of, first_second_of, seconds_per_hour,
+  RunHour, day_hour_at, day_hour_of, day_number_of, first_hour_of, first_second_of,
+  seconds_per_hour,
 }
 import ./heaters { Heaters, is_within_cap }
 import ./lane { Lane }
@@ -82,6 +87,7 @@ spec fn has_woken_early() -> Bool {
 // Gives the lane that has just come free to the ready plant that has gone longest without a turn.
 // A plant keeps its place while it rests, so a longer cooling time doesn't mean a longer wait.
 fn Logger.start_turn(edit self, plants: [Plant], now: Int) {
+  // The schedule holds, with the new lane in it.
   proved require @is_on_schedule(plants, now, served: 0) and @is_between_turns()
   proved require now >= 0 and now % seconds_per_turn == 0
   claim @is_on_schedule(plants, now, served: 0)
@@ -103,6 +109,11 @@ fn Logger.start_turn(edit self, plants: [Plant], now: Int) {
   @lanes[now / seconds_per_turn % lane_count] = Lane(plant, pulse_due)
 }
 
+// Whether every fault that has stopped a lane so far is listed under that lane's plant.
+spec fn lists_every_break(book: Logbook) -> Bool {
+  every Lane.step(lane) failed fault { book.lists(lane.plant, fault) }
+}
+
 // Whether each plant that was broken before, or has been found so since, is still taken to be,
 // unless a later measurement of it got through.
 spec fn remembers_breaks(book: Logbook, before: Logbook) -> Bool {
@@ -114,55 +125,62 @@ spec fn remembers_breaks(book: Logbook, before: Logbook) -> Bool {
     }
 }
 
+// Gives the lane in this slot its 25 ms, and records its measurement if that ends.
 fn Logger.serve(edit self, plants: [Plant], day: Day, now: Int, slot: Size) {
+  // The schedule: this lane moves on by a second, and the queue and the other lanes stay as they
+  // are.
   proved require @is_on_schedule(plants, now, served: slot)
   claim @is_on_schedule(plants, now, served: slot + 1)
-  claim before heaters.stop_early_pulse() { has_woken_early() }
-
-  // It changes no zero, and what it notes toward the next is tonight's.
-  claim @book.has_zeros_of(old @book) and @book.keeps_choice_of(old @book, day)
-  claim if now >= 0 and (old @book).holds_only_tonight(day, calendar.day_hour_at(now)) {
-    @book.holds_only_tonight(day, calendar.day_hour_at(now))
+  claim identical(@queue, old @queue)
+  claim every other in 0..lane_count {
+    other == slot or identical(@lanes[other], (old @lanes)[other])
   }
 
-  // All that reaches a flow or a zero is what a lane gave for that plant, with no fault.
-  claim before Logbook.record(_, plant, warmth) {
-    any Lane.step(lane) returned some(given) { lane.plant == plant and identical(given, warmth) }
-  }
-
-  // A measurement goes on until it has a fault or is recorded. If it's refused, the reason is kept.
+  // The schedule: a measurement goes on until it has a fault or is recorded. A finished one frees
+  // its lane, whatever the probe makes of it.
   claim if (old @lanes)[slot] is not none and @lanes[slot] is none {
     Lane.step failed _ or Logbook.record called
   }
 
-  // A finished measurement frees its lane, whatever the probe makes of it.
   claim every Lane.step returned warmth { (@lanes[slot] is none) == (warmth is not none) }
 
+  // Cooling: no pulse is forgotten, or asked for too soon unless the rig wakes early.
+  claim @heaters.remembers_every_pulse() and @heaters.has_kept(old @heaters)
+  claim before heaters.stop_early_pulse() { has_woken_early() }
+
+  // The zero: none changes, and what's noted toward the next is tonight's.
+  claim @book.has_zeros_of(old @book)
+  claim if now >= 0 and (old @book).holds_only_tonight(day, day_hour_at(now)) {
+    @book.holds_only_tonight(day, day_hour_at(now))
+  }
+
+  // The choice of night: if another was chosen, no probe changes at all.
+  claim @book.keeps_choice_of(old @book, day)
+
+  // Faults: all that reaches a flow or a zero is what a lane gave for that plant, with no fault.
+  claim before Logbook.record(_, plant, warmth) {
+    any Lane.step(lane) returned some(given) { lane.plant == plant and identical(given, warmth) }
+  }
+
+  // Faults: one of the rig is listed under its own plant, ends the measurement and is remembered.
+  // It changes no flow or zero.
+  claim lists_every_break(@book) and remembers_breaks(@book, old @book)
+  claim every Lane.step(lane) failed _ {
+    @lanes[slot] is none
+      and @book.pages[lane.plant].has_measurements_of((old @book).pages[lane.plant])
+  }
+
+  // Faults: if the probe refuses a finished measurement, the reason is listed too.
   claim every Probe.read failed fault {
     (old @lanes)[slot] is some(lane) and @book.lists(lane.plant, fault)
   }
 
-  // A fault is listed under its own plant, and ends the measurement. It changes no flow or zero.
-  claim every Lane.step(lane) failed fault {
-    @book.lists(lane.plant, fault)
-      and @lanes[slot] is none
-      and @book.pages[lane.plant].has_measurements_of((old @book).pages[lane.plant])
-  }
-
-  claim remembers_breaks(@book, old @book)
-
-  // Whatever happens, other plants' results and measurements are left alone.
+  // Faults: whatever happens, other plants' results are left alone.
   claim if (old @lanes)[slot] is some(lane) {
     @book.differs_only_at(old @book, lane.plant)
   } else {
     identical(self, old self)
   }
-
-  claim every other in 0..lane_count {
-    other == slot or identical(@lanes[other], (old @lanes)[other])
-  }
-
-  claim identical(@queue, old @queue)
 
   edit lane = @lanes[slot] else return
   plant = lane.plant
@@ -178,83 +196,98 @@ fn Logger.serve(edit self, plants: [Plant], day: Day, now: Int, slot: Size) {
   @lanes[slot] = none
 }
 
-spec fn was_read_by(plant: Int, method: Method) -> Bool {
+// Whether any measurement of this plant so far has been read by this method.
+spec fn has_recorded_reading_by(plant: Int, method: Method) -> Bool {
   any Logbook.record(_, at) returned some(reading) { at == plant and reading.method == method }
 }
 
-// Whether the book has the methods of the readings so far and no others, and all the lanes' faults.
-spec fn is_up_to_date(book: Logbook) -> Bool {
-  (every plant, page in book.pages {
+// Whether each plant's tally has the methods of its readings so far, and no others.
+spec fn tallies_every_method(book: Logbook) -> Bool {
+  every plant, page in book.pages {
     every method: Method {
-      page.tally.has_reading_by(method) == was_read_by(plant, method)
+      page.tally.has_reading_by(method) == has_recorded_reading_by(plant, method)
     }
-  }) and every Lane.step(lane) failed fault { book.lists(lane.plant, fault) }
+  }
 }
 
-// Logs this hour of the run, and gives each plant's part of it.
-fn Logger.log_hour(edit self, plants: [Plant], days: [Day], run_hour: RunHour) -> List<PlantHour> {
-  proved require day_number_of(run_hour) < days.size <= calendar.most_days
+// What's true between any two slots of an hour, of a logger that was `before` as the hour began.
+spec fn Logger.has_kept_rules_since(self, before: Logger, day: Day, day_hour: Int) -> Bool {
+  // Cooling.
+  @heaters.remembers_every_pulse()
+    and @heaters.has_kept(before.heaters)
+    // The zero.
+    and @book.has_zeros_of(before.book)
+    and @book.holds_only_tonight(day, day_hour)
+    // The choice of night.
+    and @book.keeps_choice_of(before.book, day)
+    // The method.
+    and tallies_every_method(@book)
+    // Faults.
+    and lists_every_break(@book)
+    and remembers_breaks(@book, before.book)
+}
+
+// Logs this hour of the run, and gives each plant's part of it. No measurement is started that
+// wouldn't be finished by `run_end`, which is in seconds.
+fn Logger.log_hour(
+  edit self,
+  plants: [Plant],
+  day: Day,
+  run_hour: RunHour,
+  run_end: Int,
+) -> List<PlantHour> {
+  // The schedule: each hour takes up where the last left off.
+  proved require day_number_of(run_hour) < calendar.most_days
   proved require @is_on_schedule(plants, first_second_of(run_hour), served: 0)
-    and @is_between_turns()
+  proved require @is_between_turns()
   claim @is_on_schedule(plants, first_second_of(run_hour + 1), served: 0) and @is_between_turns()
+
+  // Cooling: no pulse is forgotten.
   claim @heaters.remembers_every_pulse() and @heaters.has_kept(old @heaters)
 
-  // Only the end of a humid, windless night changes a zero.
+  // The zero: only the end of a humid, windless night changes one.
   claim every plant, page in @book.pages {
-    page.probe.has_zero_from(
-      (old @book).pages[plant].probe,
-      days[day_number_of(run_hour)],
-      day_hour_of(run_hour),
-    )
+    page.probe.has_zero_from((old @book).pages[plant].probe, day, day_hour_of(run_hour))
   }
 
-  // If a night is chosen, no other changes a probe, or finds anything that could correct a total.
-  proved require @book.holds_no_unchosen_night(days[day_number_of(run_hour)])
-  claim @book.keeps_choice_of(old @book, days[day_number_of(run_hour)])
+  // The zero: each is made from its own night's measurements, and none that's left from another.
+  proved require @book.holds_only_tonight(day, day_hour_of(run_hour))
+  claim @book.holds_only_tonight(day, day_hour_of(run_hour) + 1)
+
+  // The choice of night: no other changes a probe, or finds anything that could correct a total.
+  proved require @book.holds_no_unchosen_night(day)
+  claim @book.keeps_choice_of(old @book, day)
   claim every own in result { own.raw.finds_only(@book.chosen_night) }
 
-  // Each night's zero is made from that night's measurements, and none that's left from another.
-  proved require @book.holds_only_tonight(days[day_number_of(run_hour)], day_hour_of(run_hour))
-  claim @book.holds_only_tonight(days[day_number_of(run_hour)], day_hour_of(run_hour) + 1)
-
-  // Each plant has its row, which names the methods of this hour's readings of it, and no others.
+  // The method: each plant has its row, which names just the methods of this hour's readings of it.
   proved require @book.is_blank() and @book.pages.size == plants.size
   claim @book.is_blank() and @book.pages.size == plants.size and result.size == plants.size
   claim every plant, own in result {
     own.row.plant == plant
-      and own.row.hour
-        == calendar.hour_name(days[day_number_of(run_hour)].date, day_hour_of(run_hour))
-      and every method: Method { own.row.names(method) == was_read_by(plant, method) }
+      and own.row.hour == calendar.hour_name(day.date, day_hour_of(run_hour))
+      and every method: Method {
+        own.row.names(method) == has_recorded_reading_by(plant, method)
+      }
   }
 
-  // No broken wire or heater that it finds is left out.
+  // Faults: no broken wire or heater that it finds is left out. From then on, no hour is without a
+  // fault until a later measurement gets through.
   claim every Lane.step(lane) failed fault { result[lane.plant].row.faults.has(fault) }
-
-  // From then on, no hour is without a fault until a later measurement gets through.
   claim remembers_breaks(@book, old @book)
   claim every plant, own in result {
     if @book.is_broken(plant) { not own.row.faults.is_empty() }
   }
 
-  (day, day_hour) = (days[day_number_of(run_hour)], day_hour_of(run_hour))
-  end = first_second_of(first_hour_of(days.size))
+  day_hour = day_hour_of(run_hour)
   for now in first_second_of(run_hour)..first_second_of(run_hour + 1) {
     invariant @is_on_schedule(plants, now, served: 0) and @is_between_turns()
-    invariant @heaters.remembers_every_pulse() and @heaters.has_kept(old @heaters)
-    invariant @book.holds_only_tonight(day, day_hour) and @book.has_zeros_of(old @book)
-    invariant @book.keeps_choice_of(old @book, day)
-    invariant is_up_to_date(@book) and @book.pages.size == plants.size
-    invariant remembers_breaks(@book, old @book)
+    invariant @has_kept_rules_since(old self, day, day_hour)
 
-    if now % seconds_per_turn == 0 and now + lane_seconds <= end { @start_turn(plants, now) }
+    if now % seconds_per_turn == 0 and now + lane_seconds <= run_end { @start_turn(plants, now) }
 
     for slot in 0..lane_count {
       invariant @is_on_schedule(plants, now, served: slot)
-      invariant @heaters.remembers_every_pulse() and @heaters.has_kept(old @heaters)
-      invariant @book.holds_only_tonight(day, day_hour) and @book.has_zeros_of(old @book)
-      invariant @book.keeps_choice_of(old @book, day)
-      invariant is_up_to_date(@book) and @book.pages.size == plants.size
-      invariant remembers_breaks(@book, old @book)
+      invariant @has_kept_rules_since(old self, day, day_hour)
 
       @serve(plants, day, now, slot)
     }
@@ -309,8 +342,11 @@ pub fn run<E>(
       and taken.pulsed == taken.finished - 99
   }
 
-  // Each hour is logged once, and in order.
-  claim before Logger.log_hour(run_hour: logged) { logged == Logger.log_hour.calls.size }
+  // Each hour is logged once, in order, and with its own day's weather.
+  claim before Logger.log_hour(day: day, run_hour: logged) {
+    logged == Logger.log_hour.calls.size and logged / 24 < days.size and day == days[logged / 24]
+  }
+
   claim if succeeds { Logger.log_hour.calls.size == days.size * 24 }
 
   // Every hour goes by the night that was chosen.
@@ -320,6 +356,7 @@ pub fn run<E>(
   claim Logbook.new.calls.size <= 1
   claim never uses Logbook.end_hour except [Logger.log_hour]
 
+  // A pulse, a reading or a fault has no way around the claims of these functions.
   claim never uses Rig.fire except [Heaters.pulse]
   claim never uses Logbook.record except [Logger.serve]
   claim never uses Logbook.record_rig_fault except [Logger.serve]
@@ -327,18 +364,23 @@ pub fn run<E>(
   claim never uses Tally.add except [Logbook.record]
 
   var logger = Logger(plants.size, chosen_night)
-  for run_hour in 0..first_hour_of(days.size) {
+  hour_count = first_hour_of(days.size)
+  for run_hour in 0..hour_count {
+    // Each hour leaves the logger as the next one requires.
     invariant logger.heaters.remembers_every_pulse()
     invariant logger.is_on_schedule(plants, first_second_of(run_hour), served: 0)
     invariant logger.is_between_turns()
-    invariant day_number_of(run_hour) >= days.size
-      or logger.book.holds_only_tonight(days[day_number_of(run_hour)], day_hour_of(run_hour))
-    invariant day_number_of(run_hour) >= days.size
-      or logger.book.holds_no_unchosen_night(days[day_number_of(run_hour)])
+    invariant if run_hour < hour_count {
+      day = days[day_number_of(run_hour)]
+      logger.book.holds_only_tonight(day, day_hour_of(run_hour))
+        and logger.book.holds_no_unchosen_night(day)
+    }
+
     invariant logger.book.is_blank() and logger.book.pages.size == plants.size
     invariant logger.book.chosen_night == chosen_night
     invariant Logger.log_hour.calls.size == run_hour
 
-    report(logger.log_hour(plants, days, run_hour))
+    day = days[day_number_of(run_hour)]
+    report(logger.log_hour(plants, day, run_hour, run_end: first_second_of(hour_count)))
   }
 }
