@@ -16,7 +16,7 @@ spec fn is_gap(hours: [Hour], from: Int, to: Int) -> Bool {
     and (to == hours.size or hours[to].flow is not none)
 }
 
-spec fn was_read_by(hours: [Hour], at: Int, method: Method) -> Bool {
+spec fn has_flow_by(hours: [Hour], at: Int, method: Method) -> Bool {
   0 <= at < hours.size and hours[at].flow is some(flow) and flow.methods.has(method)
 }
 
@@ -43,7 +43,7 @@ pub fn estimate(hours: [Hour], at: Size) -> Estimate? {
           and if result is some(filled) {
             every method: Method {
               filled.methods.has(method)
-                == (was_read_by(hours, start - 1, method) or was_read_by(hours, end, method))
+                == (has_flow_by(hours, start - 1, method) or has_flow_by(hours, end, method))
             }
           }
       }

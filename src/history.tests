@@ -36,20 +36,14 @@ test "later still nights apply only from 05:00, as in the hourly log" {
 
 test "without a still night, every hour stays as it was logged, even an empty one" {
   plants = [Plant { ..plant("a"), cooling_minutes: each(15, 200) }]
-  logged = sunny_trial(
-    plants,
-    [each(crooked, Stem { ..crooked, lower_mm: 30.0 })],
-    ["yes,no", "no,yes"],
-  ).run()
+  stem = each(crooked, Stem { ..crooked, lower_mm: 30.0 })
+  logged = sunny_trial(plants, [stem], ["yes,no", "no,yes"]).run()
   expect correct(logged) == as_logged(logged)
 }
 
 test "a probe that's found too crooked loses its earlier flows" {
-  logged = sunny_trial(
-    [plant("a")],
-    [Stem { ..straight_stem(20.0), lower_mm: 9.0 }],
-    ["no,no", "yes,yes"],
-  ).run()
+  stem = Stem { ..straight_stem(20.0), lower_mm: 9.0 }
+  logged = sunny_trial([plant("a")], [stem], ["no,no", "yes,yes"]).run()
   expect logged[..47].all(own => own.row.flow is not none)
   expect correct(logged)
     .all(hour => hour == Hour { flow: none, faults: [:too_crooked], zero_night: none })
@@ -58,11 +52,8 @@ test "a probe that's found too crooked loses its earlier flows" {
 // In fast sap, little warmth reaches this lower needle, and the peak can come too late for an upper
 // needle that's thought to be 6 mm away.
 test "a measurement that was too faint to read can become a reading" {
-  logged = sunny_trial(
-    [plant("a")],
-    [Stem { ..straight_stem(70.0), upper_mm: 7.8, lower_mm: 7.8 }],
-    ["yes,yes"],
-  ).run()
+  stem = Stem { ..straight_stem(70.0), upper_mm: 7.8, lower_mm: 7.8 }
+  logged = sunny_trial([plant("a")], [stem], ["yes,yes"]).run()
   expect logged.any(own => own.row.faults == [Fault.lower_faint])
   expect correct(logged).all(hour => hour.flow is not none and hour.faults.is_empty())
 }

@@ -40,7 +40,7 @@ spec fn names_methods(cell: [u8], methods: Methods) -> Bool {
 
 // Whether a line's cells are about this row's hour and plant, and name the methods of its flow. An
 // hour with no reading has empty cells, so that nobody takes it for an hour with no flow.
-spec fn shows(cells: [Text], row: Row, plants: [Plant]) -> Bool {
+spec fn shows_row(cells: [Text], row: Row, plants: [Plant]) -> Bool {
   cells.size == 9
     and cells[0] == row.hour
     and row.plant < plants.size
@@ -52,8 +52,8 @@ spec fn shows(cells: [Text], row: Row, plants: [Plant]) -> Bool {
     }
 }
 
-fn cells_of(row: Row, plants: [Plant]) -> [Text; 9] {
-  claim shows(result, row, plants)
+fn row_cells(row: Row, plants: [Plant]) -> [Text; 9] {
+  claim shows_row(result, row, plants)
   claim if row.flow is some(flow) {
     result[3] == rounded(plants[row.plant].grams_per_hour(flow.cm_per_hour), 1)
       and result[4] == rounded(flow.cm_per_hour, 2)
@@ -104,9 +104,9 @@ pub fn hourly(logged: [PlantHour], plants: [Plant]) -> Text {
   // Whatever the plants are called, a CSV reader finds a line for each row, which names its method.
   claim csv.rows(result, ',') returns lines
     and lines.size == logged.size
-    and every at in 0..logged.size { shows(lines[at], logged[at].row, plants) }
+    and every at in 0..logged.size { shows_row(lines[at], logged[at].row, plants) }
 
-  as_csv(logged, own => cells_of(own.row, plants))
+  as_csv(logged, own => row_cells(own.row, plants))
 }
 
 // Whether the two cells are these litres and their methods, or are both empty if there are none.

@@ -5,8 +5,8 @@
 // methods follow from that.
 import ./fault { Fault }
 
-pub const diffusivity = 0.25  // Of fresh sapwood, in mm²/s.
-const cm_per_hour = 360.0     // In one mm/s.
+pub const diffusivity = 0.25     // Of fresh sapwood, in mm²/s.
+const one_mm_per_second = 360.0  // In cm/h.
 
 // The rises are averaged from 60 to 99 seconds after the pulse, and their ratio is the one at about
 // this time.
@@ -56,14 +56,14 @@ pub fn Warmth.log_ratio(self) -> F64? {
 // The heat ratio method (Burgess and others, 2001), for needles that may be unevenly spaced.
 pub fn by_ratio(warmth: Warmth, spacing: Spacing) -> F64? {
   carried = 2.0 * diffusivity * (try warmth.log_ratio()) / (spacing.upper + spacing.lower)
-  (carried + (spacing.upper - spacing.lower) / (2.0 * ratio_seconds)) * cm_per_hour
+  (carried + (spacing.upper - spacing.lower) / (2.0 * ratio_seconds)) * one_mm_per_second
 }
 
 // The rise that's left at `ratio_seconds`, if sap of this speed carries the warmth away. Given the
 // time of the peak, that's the same wherever the needle is.
 fn Peak.rise_left(self, speed: F64) -> F64 {
   share = @seconds / ratio_seconds
-  carried = speed / cm_per_hour * (ratio_seconds - @seconds)
+  carried = speed / one_mm_per_second * (ratio_seconds - @seconds)
   @rise * share * (1.0 - share - carried * carried / (4.0 * diffusivity * ratio_seconds)).exp()
 }
 
@@ -76,7 +76,7 @@ pub fn by_peak(warmth: Warmth, spacing: Spacing) -> F64? {
   // A needle that's nearer than it's thought to be also peaks early, but in slow sap it stays warm.
   if warmth.upper_rise > peak.rise_left(slowest_peak) { return none }
 
-  speed = carried_squared.sqrt() / peak.seconds * cm_per_hour
+  speed = carried_squared.sqrt() / peak.seconds * one_mm_per_second
   if speed < slowest_peak { none } else { speed }
 }
 
