@@ -1,9 +1,9 @@
 // The run's calendar. A run starts at dawn, and each of its days lasts until the next dawn, so that
 // no night is split between two of them.
 //
-// Every module names these counts alike, and each starts at 0:
+// These are the names for its counts, each of which starts at 0:
 // - A `day_number` is a day's position in the run. A `day` is always its row of the weather file.
-// - A `run_hour` or a `run_second` counts from the run's start.
+// - A `run_hour` or a `run_second` counts from the run's start. The logger's `now` is a second.
 // - A `day_hour` or a `day_second` counts from the day's dawn.
 //
 // Claims that check this module spell out their own numbers, here and elsewhere.

@@ -2,12 +2,8 @@ import ./helpers { hours_from, is_near, plant }
 
 // In this plant's stem, 1 cm/h is 1,000 grams an hour.
 fn total_from(words: Str, day_number: DayNumber = 0) -> Total {
-  total_of(
-    hours_from(words),
-    day_number,
-    [Plant { ..plant("a"), sapwood_cm2: 1000.0 * 4.18 / 2.8 }],
-    0,
-  )
+  stout = Plant { ..plant("a"), sapwood_cm2: 1000.0 * 4.18 / 2.8 }
+  total_of(hours_from(words), day_number, [stout], 0)
 }
 
 fn Total.is_near_litres(self, litres: F64) -> Bool {

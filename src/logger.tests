@@ -158,11 +158,11 @@ test "a crooked probe is wrong until a still night, and right by both methods af
   expect rows[71..].all(row => row.zero_night == time.Date.of(2027, 1, 3))
 
   expect speed_of(rows[5].flow) < 65.0 and speed_of(rows[70].flow) < -3.0
-  for day in 3..5 {
-    expect is_near(speed_of(rows[day * 24 + 5].flow), 79.1, 1.0)
+  for day_number in 3..5 {
+    expect is_near(speed_of(rows[day_number * 24 + 5].flow), 79.1, 1.0)
 
     // The night's own flow isn't zeroed.
-    expect is_near(speed_of(rows[day * 24 + 20].flow), 6.4, 0.1)
+    expect is_near(speed_of(rows[day_number * 24 + 20].flow), 6.4, 0.1)
   }
 }
 
@@ -385,7 +385,7 @@ test "the choice of night never changes a pulse" {
   trial = sunny_trial(plants, stems, three_still_nights)
   usual = pulses_of(trial)
   expect usual.size > 4000
-  for day in 1..=3 {
-    expect pulses_of(Trial { ..trial, chosen_night: time.Date.of(2027, 1, day) }) == usual
+  for day in trial.days {
+    expect pulses_of(Trial { ..trial, chosen_night: day.date }) == usual
   }
 }
