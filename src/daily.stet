@@ -59,6 +59,9 @@ fn water_of(flows: [Estimate?], plant: Plant) -> Water? {
 }
 
 fn hours_of(hours: [Hour], day_number: DayNumber) -> [Hour] {
+  claim result.size == 24
+  claim every day_hour, hour in result { identical(hour, hours[day_number * 24 + day_hour]) }
+
   hours[first_hour_of(day_number)..first_hour_of(day_number + 1)]
 }
 
