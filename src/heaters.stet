@@ -17,6 +17,14 @@ fn safe_millivolts(plant: Plant) -> Int {
   (plant.cap_joules.units * 2_000_000 / most_millifarads).isqrt()
 }
 
+// This is the check that keeps the cap.
+fn is_overcharged(millivolts: Int, plant: Plant) -> Bool {
+  require 0 <= millivolts <= full_scale
+  claim result or is_within_cap(millivolts, plant)
+
+  millivolts + millivolt_error > safe_millivolts(plant) or millivolts == full_scale
+}
+
 // Leaves room for the reading to be high, and then to be doubted.
 fn target_millivolts(plant: Plant) -> Int {
   min(safe_millivolts(plant) - 2 * millivolt_error, most_millivolts)
@@ -81,12 +89,7 @@ pub fn Heaters.pulse(edit self, plants: [Plant], at: Size) {
 
   Rig.hold()
   charged = Int(Rig.convert(:capacitor))
-  if charged + millivolt_error > safe_millivolts(plants[at]) or charged == full_scale {
-    give_up(:overcharged)
-  }
-
-  prove is_within_cap(charged, plants[at])  // This is the check that keeps the cap.
-
+  if is_overcharged(charged, plants[at]) { give_up(:overcharged) }
   if charged < target_millivolts(plants[at]) / 2 { give_up(:undercharged) }
 
   if not @has_cooled(plants, at, Rig.now()) { stop_early_pulse() }

@@ -109,6 +109,11 @@ fn Logger.start_turn(edit self, plants: [Plant], now: Int) {
   @lanes[now / seconds_per_turn % lane_count] = Lane(plant, pulse_due)
 }
 
+// Whether any measurement of this plant so far has been read by this method.
+spec fn has_recorded_reading_by(plant: Int, method: Method) -> Bool {
+  any Logbook.record(_, at) returned some(reading) { at == plant and reading.method == method }
+}
+
 // Whether every fault that has stopped a lane so far is listed under that lane's plant.
 spec fn lists_every_break(book: Logbook) -> Bool {
   every Lane.step(lane) failed fault { book.lists(lane.plant, fault) }
@@ -157,6 +162,15 @@ fn Logger.serve(edit self, plants: [Plant], day: Day, now: Int, slot: Size) {
   // The choice of night: if another was chosen, no probe changes at all.
   claim @book.keeps_choice_of(old @book, day)
 
+  // The method: a plant's tally gains that of its own reading, and no other.
+  claim every plant, page in @book.pages {
+    every method: Method {
+      page.tally.has_reading_by(method)
+        == ((old @book).pages[plant].tally.has_reading_by(method)
+          or has_recorded_reading_by(plant, method))
+    }
+  }
+
   // Faults: all that reaches a flow or a zero is what a lane gave for that plant, with no fault.
   claim before Logbook.record(_, plant, warmth) {
     any Lane.step(lane) returned some(given) { lane.plant == plant and identical(given, warmth) }
@@ -194,11 +208,6 @@ fn Logger.serve(edit self, plants: [Plant], day: Day, now: Int, slot: Size) {
   }
 
   @lanes[slot] = none
-}
-
-// Whether any measurement of this plant so far has been read by this method.
-spec fn has_recorded_reading_by(plant: Int, method: Method) -> Bool {
-  any Logbook.record(_, at) returned some(reading) { at == plant and reading.method == method }
 }
 
 // Whether each plant's tally has the methods of its readings so far, and no others.
